@@ -1,0 +1,37 @@
+// Geometry on a ball of radius 1. The y axis points up, to where the ball hangs from, and distances
+// along the surface are angles in radians.
+import vectors { Vec3, vec3 }
+import extra/space { Mat3, Quat }
+
+pub type Point = Vec3<F64>
+
+// A turn or a reflection of the whole ball.
+pub type Motion = Mat3<F64>
+
+pub const east: Point = vec3(1.0, 0.0, 0.0)
+pub const top: Point = vec3(0.0, 1.0, 0.0)
+pub const front: Point = vec3(0.0, 0.0, 1.0)
+
+// The point of the ball that lies in this direction from its center.
+pub fn toward(direction: Point) -> Point {
+  direction.normalize() else panic("a direction has to have a length")
+}
+
+pub fn distance(a: Point, b: Point) -> F64 { a.cross(b).length().atan2(a.dot(b)) }
+
+// Whether two points differ only by rounding. On a ball the size of the Earth, that's within 7 mm.
+pub fn is_same(a: Point, b: Point) -> Bool { (a - b).length_squared() < 1e-18 }
+
+// The reflection in the plane that has this unit normal.
+pub fn reflection(normal: Point) -> Motion {
+  Motion {
+    x: east - normal * (2.0 * normal.x),
+    y: top - normal * (2.0 * normal.y),
+    z: front - normal * (2.0 * normal.z),
+  }
+}
+
+// A turn that's counterclockwise for someone looking down on `axis`.
+pub fn turn(axis: Point, angle: F64) -> Motion {
+  Mat3.from_quat(Quat.from_rotation_vector(axis * angle))
+}
