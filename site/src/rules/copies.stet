@@ -1,0 +1,49 @@
+// Which copies of a mark get drawn. A mark is known here by its anchors, which are the points of a
+// line, or the center of a dot or a ring.
+import ./sphere { Motion, Point }
+
+// One motion for each different copy.
+pub fn distinct(anchors: [Point], motions: [Motion]) -> List<Motion> {
+  // No copy is drawn twice.
+  claim every later in 0..result.size {
+    every earlier in 0..later { not coincide(anchors, result[earlier], result[later]) }
+  }
+
+  // No copy is lost, and none is made up.
+  claim every motion in motions {
+    any kept in result { identical(kept, motion) or coincide(anchors, kept, motion) }
+  }
+
+  claim every kept in result {
+    any motion in motions { identical(kept, motion) }
+  }
+
+  // A mark whose copies all differ gets the full number.
+  claim if are_all_apart(anchors, motions) { result.size == motions.size }
+
+  var kept = List<Motion>()
+  for motion in motions {
+    if not kept.any(other => coincide(anchors, other, motion)) { kept.push(motion) }
+  }
+
+  kept
+}
+
+spec fn are_all_apart(anchors: [Point], motions: [Motion]) -> Bool {
+  every later in 0..motions.size {
+    every earlier in 0..later { not coincide(anchors, motions[earlier], motions[later]) }
+  }
+}
+
+// Whether two motions put a mark in the same place. A line is the same from either end.
+fn coincide(anchors: [Point], a: Motion, b: Motion) -> Bool {
+  var is_forward = true, is_backward = true
+  for i, anchor in anchors {
+    image = a.apply(anchor)
+    is_forward = is_forward and sphere.is_same(image, b.apply(anchor))
+    is_backward = is_backward and sphere.is_same(image, b.apply(anchors[anchors.size - 1 - i]))
+    if not is_forward and not is_backward { return false }
+  }
+
+  true
+}
