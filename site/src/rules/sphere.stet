@@ -19,6 +19,12 @@ pub fn toward(direction: Point) -> Point {
 
 pub fn distance(a: Point, b: Point) -> F64 { a.cross(b).length().atan2(a.dot(b)) }
 
+pub fn length_of(line: [Point]) -> F64 {
+  var length = 0.0
+  for i in 1..line.size { length += distance(line[i - 1], line[i]) }
+  length
+}
+
 // Whether two points differ only by rounding. On a ball the size of the Earth, that's within 7 mm.
 pub fn is_same(a: Point, b: Point) -> Bool { (a - b).length_squared() < 1e-18 }
 

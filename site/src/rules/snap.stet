@@ -1,0 +1,101 @@
+// Draws the ends of a line onto the mirrors that they're near, so that its copies join.
+import ./sphere { Point }
+import ./symmetry { Symmetry }
+
+// How far a point is from a mirror's plane.
+pub fn gap(point: Point, mirror: Point) -> F64 { point.dot(mirror).abs() }
+
+// The position of the nearest mirror, if that's within reach. The earlier one wins a tie.
+pub fn nearest_mirror(point: Point, mirrors: [Point], reach: F64) -> Int? {
+  claim match result {
+    some(chosen) =>
+      0 <= chosen < mirrors.size and is_nearest(mirrors[chosen], point, mirrors, reach)
+    none => is_out_of_reach(point, mirrors, reach)
+  }
+
+  var nearest: Int? = none, least = reach
+  for i, mirror in mirrors {
+    invariant match nearest {
+      some(chosen) => 0 <= chosen < i
+        and identical(least, gap(point, mirrors[chosen]))
+        and is_nearest(mirrors[chosen], point, mirrors[..i], reach)
+      none => is_out_of_reach(point, mirrors[..i], reach)
+    }
+
+    away = gap(point, mirror)
+    if away <= reach and (nearest is none or away < least) {
+      nearest = i
+      least = away
+    }
+  }
+
+  nearest
+}
+
+// Where the end of a line goes.
+pub fn end(point: Point, mirrors: [Point], reach: F64) -> Point {
+  claim is_snapped(point, result, mirrors, reach)
+
+  nearest = nearest_mirror(point, mirrors, reach) else return point
+  sphere.toward(drop_onto(mirrors[nearest], point))
+}
+
+// Snaps both ends of a line. The points between them share the move, so that it leaves no kink.
+pub fn line(points: [Point], mirrors: [Point], reach: F64) -> List<Point> {
+  require points.size >= 2
+  claim result.size == points.size
+  claim is_snapped(points[0], result[0], mirrors, reach)
+  claim is_snapped(points[points.size - 1], result[points.size - 1], mirrors, reach)
+
+  last = points.size - 1
+  (start, finish) = (end(points[0], mirrors, reach), end(points[last], mirrors, reach))
+  length = sphere.length_of(points)
+  var snapped: List<Point> = [start], covered = 0.0
+  for i in 1..last {
+    covered += sphere.distance(points[i - 1], points[i])
+    share = if length > 0.0 { covered / length } else { 0.0 }
+    snapped.push(sphere.toward(points[i] + (start - points[0]).mix(finish - points[last], share)))
+  }
+
+  snapped.push(finish)
+  snapped
+}
+
+// Where the center of a dot or a ring goes. No hand could hit a hub exactly, so one that's within
+// reach comes before the mirrors that cross there.
+pub fn center(point: Point, symmetry: Symmetry, reach: F64) -> Point {
+  hub = symmetry.hubs().first_where(it => sphere.distance(it, point) <= reach)
+  hub else end(point, symmetry.mirrors(), reach)
+}
+
+// The nearest point of a mirror's plane.
+fn drop_onto(mirror: Point, point: Point) -> Point {
+  claim if is_unit(mirror) and is_unit(point) { gap(result, mirror) <= 1e-11 }
+
+  point - mirror * point.dot(mirror)
+}
+
+spec fn is_unit(point: Point) -> Bool {
+  point.x.abs() <= 1.1
+    and point.y.abs() <= 1.1
+    and point.z.abs() <= 1.1
+    and (point.dot(point) - 1.0).abs() <= 1e-12
+}
+
+// The rule for an end: it stays where it is, unless it can drop onto the nearest mirror.
+spec fn is_snapped(before: Point, after: Point, mirrors: [Point], reach: F64) -> Bool {
+  if is_out_of_reach(before, mirrors, reach) { return identical(after, before) }
+  any mirror in mirrors {
+    is_nearest(mirror, before, mirrors, reach)
+      and identical(after, sphere.toward(drop_onto(mirror, before)))
+  }
+}
+
+spec fn is_nearest(mirror: Point, point: Point, mirrors: [Point], reach: F64) -> Bool {
+  gap(point, mirror) <= reach
+    and every other in mirrors { not (gap(point, other) < gap(point, mirror)) }
+}
+
+spec fn is_out_of_reach(point: Point, mirrors: [Point], reach: F64) -> Bool {
+  every mirror in mirrors { not (gap(point, mirror) <= reach) }
+}
