@@ -1,6 +1,7 @@
-// Points of the ball for tests to use, given in degrees as on a globe.
+// Helpers for tests: points given in degrees, as on a globe, and a plain way to look for ink.
 import vectors { vec3 }
 
+import ./patch { Patch }
 import ./sphere { Point }
 
 // Longitude 0 is at the front, and grows to the right.
@@ -16,3 +17,24 @@ pub type Longitude = Int where -180 <= it <= 180
 pub data Place { latitude: Latitude, longitude: Longitude }
 
 pub fn Place.point(self) -> Point { at(F64(@latitude), F64(@longitude)) }
+
+// Whether a flat loop goes round the origin, by the same rule that a canvas fills by.
+pub fn surrounds_origin(corners: [(F64, F64)]) -> Bool {
+  var angle = 0.0
+  for i, (x, y) in corners {
+    (next_x, next_y) = corners[(i + 1) % corners.size]
+    angle += (x * next_y - y * next_x).atan2(x * next_x + y * next_y)
+  }
+
+  angle.abs() > 3.0
+}
+
+// Whether any of the patches has ink at a point, found by looking straight down on it.
+pub fn covers(patches: [Patch], point: Point) -> Bool {
+  right = sphere.across(point)
+  up = point.cross(right)
+  patches.any(patch => {
+    patch.center.dot(point) > 0.0
+      and surrounds_origin(patch.outline.map(it => (it.dot(right), it.dot(up))))
+  })
+}

@@ -41,3 +41,41 @@ pub fn reflection(normal: Point) -> Motion {
 pub fn turn(axis: Point, angle: F64) -> Motion {
   Mat3.from_quat(Quat.from_rotation_vector(axis * angle))
 }
+
+// Some direction along the surface at this point.
+pub fn across(point: Point) -> Point {
+  toward(point.cross(if point.y.abs() < 0.9 { top } else { east }))
+}
+
+// Where you get to by walking from `start`. The heading is a unit vector along the surface there.
+pub fn walk(start: Point, heading: Point, length: F64) -> Point {
+  start * length.cos() + heading * length.sin()
+}
+
+// Opposite points have a whole circle halfway between them, and any point of it will do.
+pub fn halfway(a: Point, b: Point) -> Point {
+  if is_same(a, -b) { across(a) } else { toward(a + b) }
+}
+
+// A step this short looks straight, however the ball is turned.
+pub const longest_step = 0.07
+
+// The same line, with enough points added that no step is longer than `longest_step`.
+pub fn in_short_steps(line: [Point]) -> List<Point> {
+  var steps = List<Point>()
+  for i, point in line {
+    if i == 0 { steps.push(point) } else { add_steps(edit steps, line[i - 1], point) }
+  }
+
+  steps
+}
+
+fn add_steps(edit steps: List<Point>, from: Point, to: Point) {
+  if (to - from).length_squared() > longest_step * longest_step {
+    middle = halfway(from, to)
+    add_steps(edit steps, from, middle)
+    add_steps(edit steps, middle, to)
+  } else {
+    steps.push(to)
+  }
+}

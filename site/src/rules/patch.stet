@@ -1,0 +1,135 @@
+// All ink is kept as patches of the ball's surface. A line is then as wide on the paper as on the
+// ball, and its edges cross a seam at the same spots on both sides.
+import math { pi, tau }
+
+import ./sphere { Motion, Point }
+
+// A patch stays within one half of the ball, so there's no doubt which side of it is the inside.
+pub const widest_spread = 1.5
+
+// The outline ends where it began, and none of it is further than `spread` from the center.
+pub type Patch {
+  pub readonly outline: List<Point>,
+  pub readonly center: Point,
+  pub readonly spread: F64,
+}
+
+pub fn Patch.moved(self, motion: Motion) -> Patch {
+  Patch {
+    outline: @outline.map(point => motion.apply(point)),
+    center: motion.apply(@center),
+    spread: @spread,
+  }
+}
+
+// The area inside a loop. A loop that's too large is pulled in.
+pub fn inside(border: [Point]) -> Patch {
+  require not border.is_empty()
+
+  center = middle_of(border)
+  var outline = border.map(point => pull_toward(center, point))
+  outline.push(outline[0])
+  spread = outline.map(point => sphere.distance(center, point)).max() else 0.0
+  Patch { outline: sphere.in_short_steps(outline), center, spread }
+}
+
+// Closes in on the center of the smallest circle round the points, by ever shorter moves toward
+// whichever is furthest.
+fn middle_of(points: [Point]) -> Point {
+  var sum = points[0]
+  for _ in 0..23 { sum += points.min_by(point => point.dot(sum)) else sum }
+  if sum.length() < 1e-6 { sphere.across(points[0]) } else { sphere.toward(sum) }
+}
+
+fn pull_toward(center: Point, point: Point) -> Point {
+  if sphere.distance(center, point) <= widest_spread { return point }
+  heading = center.cross(point).cross(center).normalize() else sphere.across(center)
+  sphere.walk(center, heading, widest_spread)
+}
+
+// A closed line round a center.
+pub fn circle(center: Point, radius: F64) -> List<Point> {
+  sides = (100.0 * radius.sqrt()).to_int_clamped(10, 96)
+  ahead = sphere.across(center)
+  List.filled_by(sides + 1, i => {
+    sphere.walk(center, veer(ahead, center, tau * F64(i) / F64(sides)), radius)
+  })
+}
+
+// A ribbon is made in lengths of this many steps, which keeps each within `widest_spread`.
+const steps_per_patch = 24
+
+// What a round pen covers as it follows a line.
+pub fn ribbon(line: [Point], width: F64) -> List<Patch> {
+  require not line.is_empty()
+
+  steps = sphere.in_short_steps(without_pauses(line))
+  if steps.size == 1 { return [inside(circle(steps[0], width / 2.0))] }
+  var patches = List<Patch>()
+  for start in 0..steps.size - 1 by steps_per_patch {
+    part = steps[start..min(start + steps_per_patch + 1, steps.size)]
+    patches.push(inside(left_side(part, width / 2.0) + left_side(part.reversed(), width / 2.0)))
+  }
+
+  patches
+}
+
+// A step that goes nowhere has no left or right.
+fn without_pauses(line: [Point]) -> List<Point> {
+  var kept: List<Point> = [line[0]]
+  for point in line {
+    if (point - kept[kept.size - 1]).length() > 1e-6 { kept.push(point) }
+  }
+
+  kept
+}
+
+// Half of a ribbon's outline: along its left side, and round its far end.
+fn left_side(line: [Point], offset: F64) -> List<Point> {
+  var side = List<Point>()
+  for i in 1..line.size {
+    here = line[i]
+    left = sphere.toward(line[i - 1].cross(here))
+    bend = if line.get(i + 1) is some(next) { bend_at(here, left, next) } else { -pi }
+    side.append(round_bend(here, left, bend, offset))
+  }
+
+  side
+}
+
+// How far a line turns to its left on the way to the next point.
+fn bend_at(here: Point, left: Point, next: Point) -> F64 {
+  next_left = here.cross(next)
+  bend = here.dot(left.cross(next_left)).atan2(left.dot(next_left))
+
+  // Where a line doubles back, both of its sides are on the outside of the bend.
+  if bend > pi - 1e-6 { -pi } else { bend }
+}
+
+const gentle_bend = 0.35
+
+fn round_bend(here: Point, left: Point, bend: F64, offset: F64) -> List<Point> {
+  if bend.abs() <= gentle_bend {
+    return [sphere.walk(here, veer(left, here, bend / 2.0), offset)]
+  }
+
+  // Inside a sharp bend the outline goes by way of the line itself, or it could leave a hole.
+  if bend > 0.0 {
+    return [
+      sphere.walk(here, left, offset),
+      here,
+      sphere.walk(here, veer(left, here, bend), offset),
+    ]
+  }
+
+  count = (-bend / gentle_bend).ceil().to_int_clamped(1, 9)
+  List.filled_by(
+    count + 1,
+    i => sphere.walk(here, veer(left, here, bend * F64(i) / F64(count)), offset),
+  )
+}
+
+// Turns a heading to the left.
+fn veer(heading: Point, here: Point, angle: F64) -> Point {
+  heading * angle.cos() + here.cross(heading) * angle.sin()
+}
