@@ -1,0 +1,41 @@
+// A ball as its maker drew it. This is what gets saved. Strokes are kept as the hand made them, and
+// are snapped and copied afresh for whichever solid is chosen.
+import json { Json }
+
+import ./sphere { Point }
+import ./symmetry { Symmetry }
+
+pub table Color | label: Str | hex: Literal | is_dark: Bool {
+  snow          | "Snow"     | "#fdf8ee"    | false
+  gold          | "Gold"     | "#f2c14e"    | false
+  amber         | "Amber"    | "#e8853a"    | false
+  berry         | "Berry"    | "#cf3443"    | true
+  wine          | "Wine"     | "#701733"    | true
+  rose          | "Rose"     | "#f4a3b4"    | false
+  ice           | "Ice"      | "#a5dcef"    | false
+  cobalt        | "Cobalt"   | "#2f66d0"    | true
+  midnight      | "Midnight" | "#17245a"    | true
+  violet        | "Violet"   | "#7b4fc0"    | true
+  jade          | "Jade"     | "#35b597"    | false
+  pine          | "Pine"     | "#11553f"    | true
+}
+
+pub const greatest_reach = 0.08
+pub const largest_ring = 1.45
+
+// A point of the ball, which may have been rounded to save space.
+pub type Spot = Point where 0.99 <= it.length_squared() <= 1.01
+pub type Spots = List<Spot> where it.size >= 2
+pub type Radius = F64 where 0.0 <= it <= largest_ring
+pub type Width = F64 where 0.001 <= it <= 0.2
+pub type Reach = F64 where 0.0 <= it <= greatest_reach
+
+pub type Shape = dot(center: Spot) | line(spots: Spots) | ring(center: Spot, radius: Radius)
+
+// `reach` is how near a mirror had to be to catch this stroke, which depends on the zoom.
+pub data Stroke { shape: Shape, color: Color, width: Width, reach: Reach, is_filled: Bool = false }
+
+// Later strokes lie on top of earlier ones.
+pub data Design { symmetry: Symmetry, paper: Color, strokes: List<Stroke> }
+
+Design is Json

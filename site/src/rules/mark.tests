@@ -1,0 +1,67 @@
+import json
+
+import ./design { Shape }
+import ./places { at, covers }
+
+// The octahedron has a mirror at every 45 degrees of longitude.
+const octahedron = Symmetry { solid: :octahedron }
+
+fn stroke_of(shape: Shape, is_filled: Bool = false) -> Stroke {
+  Stroke { shape, color: :gold, width: 0.02, reach: 0.05, is_filled }
+}
+
+fn has_ink(mark: Mark, point: Point) -> Bool {
+  mark.copies.any(motion => covers(mark.patches.map(it => it.moved(motion)), point))
+}
+
+test "a line that stops short of two mirrors joins its copies in a ring" {
+  stroke = stroke_of(:line([at(70.0, 6.0), at(70.0, 39.0)]))
+  snapped = Mark(stroke, octahedron)
+  loose = Mark(Stroke { ..stroke, reach: 0.0 }, octahedron)
+  for longitude in 0..360 by 45 {
+    joint = at(70.1, F64(longitude))
+    expect has_ink(snapped, joint) and has_ink(snapped, -joint)
+    expect not has_ink(loose, joint)
+  }
+}
+
+test "a line with both ends near one mirror lies along it, and has half the copies" {
+  expect Mark(stroke_of(:line([at(70.0, 3.0), at(55.0, -2.0)])), octahedron).copies.size == 24
+}
+
+test "without mirrors, a line's ends stay where they were drawn" {
+  ends: List<Point> = [at(70.0, 3.0), at(55.0, -2.0)]
+  anchors =
+    anchors_of(stroke_of(:line([ends[0], ends[1]])), Symmetry { ..octahedron, has_mirrors: false })
+  expect sphere.is_same(anchors[0], ends[0]) and sphere.is_same(anchors[1], ends[1])
+}
+
+test "a filled line between two mirrors fills the star that it makes" {
+  shape = Shape.line([at(60.0, 1.0), at(75.0, 44.0)])
+  expect not has_ink(Mark(stroke_of(shape), octahedron), at(85.0, 100.0))
+  star = Mark(stroke_of(shape, is_filled: true), octahedron)
+  expect has_ink(star, at(85.0, 100.0)) and has_ink(star, at(65.0, 91.0))
+  expect not has_ink(star, at(70.0, 134.0))
+}
+
+test "a filled line that returns to its mirror fills only its own bulge" {
+  petal = Mark(
+    stroke_of(:line([at(75.0, 1.0), at(65.0, 15.0), at(55.0, 1.0)]), is_filled: true),
+    octahedron,
+  )
+  expect has_ink(petal, at(65.0, 7.0)) and has_ink(petal, at(65.0, -7.0))
+  expect not has_ink(petal, at(82.0, 3.0))
+}
+
+test "a ring near a corner is centered on it, and drawn once for each corner" {
+  ring = Mark(stroke_of(:ring(at(88.0, 20.0), 10.0.to_radians())), octahedron)
+  expect ring.copies.size == 6
+  expect has_ink(ring, at(-80.0, 200.0)) and not has_ink(ring, at(85.0, 0.0))
+}
+
+test "a design reads back as it was written, and a point off the ball is refused" {
+  ball = Design { symmetry: octahedron, paper: :pine, strokes: [stroke_of(:dot(sphere.top))] }
+  text = json.encode(ball)
+  expect json.try_decode<Design>(text) == ball
+  expect json.try_decode<Design>(text.replace("1", "0")) is none
+}
