@@ -39,3 +39,12 @@ pub data Stroke { shape: Shape, color: Color, width: Width, reach: Reach, is_fil
 pub data Design { symmetry: Symmetry, paper: Color, strokes: List<Stroke> }
 
 Design is Json
+
+// Five places are finer than any printer, and take a third of the space to save.
+pub fn spot_at(point: Point) -> Spot { point.map(part => part.round_to(5)) }
+
+pub fn line_through(points: [Point]) -> Shape {
+  require points.size >= 2
+
+  :line(points.map(point => spot_at(point)))
+}
