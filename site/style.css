@@ -41,5 +41,5 @@ h1 em { color: var(--gold) }
   background: radial-gradient(ellipse at 48% 42%, #3b2f52, #1f1932 48%, var(--night) 85%);
 }
 
-.stage { position: relative; flex: 1; min-height: 0 }
+.stage { position: relative; flex: 1; min-height: 0; touch-action: none; user-select: none; cursor: crosshair }
 .stage canvas { position: absolute; inset: 0; width: 100%; height: 100% }

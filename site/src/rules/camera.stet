@@ -27,6 +27,15 @@ pub fn Camera.motion(self) -> Motion {
   sphere.turn(sphere.east, @tilt).times(sphere.turn(sphere.top, @spin))
 }
 
+pub fn Camera.is_on_ball(self, pixel: Pixel) -> Bool { (pixel - @center()).length() <= @radius() }
+
+// The point of the ball that's seen at a pixel. Off the ball, it's the nearest point of the rim.
+pub fn Camera.point_at(self, pixel: Pixel) -> Point {
+  flat = (pixel - @center()) / @radius()
+  seen = vec3(flat.x, -flat.y, max(1.0 - flat.length_squared(), 0.0).sqrt())
+  @motion().transpose().apply(sphere.toward(seen))
+}
+
 pub fn Camera.turn_by(edit self, right: F64, down: F64) {
   @spin = (@spin + right).floor_mod(tau)
   @tilt = (@tilt + down).clamp(-pi / 2.0, pi / 2.0)

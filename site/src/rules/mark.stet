@@ -23,7 +23,7 @@ pub fn Mark.new(stroke: Stroke, symmetry: Symmetry) -> Mark {
 }
 
 // The points that say where a stroke is, once it has been snapped.
-fn anchors_of(stroke: Stroke, symmetry: Symmetry) -> List<Point> {
+pub fn anchors_of(stroke: Stroke, symmetry: Symmetry) -> List<Point> {
   match stroke.shape {
     :dot(center) | :ring(center, _) => [snap.center(sphere.toward(center), symmetry, stroke.reach)]
     :line(spots) =>
@@ -68,5 +68,5 @@ fn share_wall(a: Point, b: Point, mirrors: [Point]) -> Bool {
 }
 
 fn side(point: Point, mirror: Point) -> Int {
-  if snap.gap(point, mirror) < 1e-9 { 0 } else if point.dot(mirror) > 0.0 { 1 } else { -1 }
+  if snap.is_on(point, mirror) { 0 } else if point.dot(mirror) > 0.0 { 1 } else { -1 }
 }

@@ -86,7 +86,8 @@ fn spot(tile: Tile, blend: Blend) -> Point {
 }
 
 fn through(tile: Tile, blends: [Blend]) -> Shape {
-  design.line_through(curve.smoothed(curve.smoothed(blends.map(blend => spot(tile, blend)))))
+  line = curve.smoothed(curve.smoothed(blends.map(blend => spot(tile, blend))))
+  design.line_through(curve.simplified(line, 0.0006))
 }
 
 fn lined(color: Color, shape: Shape, width: Width = 0.012) -> Stroke {

@@ -3,10 +3,12 @@ import ./sphere { Point }
 import ./symmetry { Symmetry }
 
 // How far a point is from a mirror's plane.
-pub fn gap(point: Point, mirror: Point) -> F64 { point.dot(mirror).abs() }
+fn gap(point: Point, mirror: Point) -> F64 { point.dot(mirror).abs() }
+
+pub fn is_on(point: Point, mirror: Point) -> Bool { gap(point, mirror) < 1e-9 }
 
 // The position of the nearest mirror, if that's within reach. The earlier one wins a tie.
-pub fn nearest_mirror(point: Point, mirrors: [Point], reach: F64) -> Int? {
+fn nearest_mirror(point: Point, mirrors: [Point], reach: F64) -> Int? {
   claim match result {
     some(chosen) =>
       0 <= chosen < mirrors.size and is_nearest(mirrors[chosen], point, mirrors, reach)

@@ -9,6 +9,8 @@ pub var is_spinning = not Window.matches_media("(prefers-reduced-motion: reduce)
 
 pub fn resize(stage: Pixel) { @camera.stage = stage }
 
+pub fn set_spinning(is_on: Bool) { @is_spinning = is_on }
+
 task spin {
   run while @is_spinning
 

@@ -5,6 +5,9 @@ import vectors { vec2 }
 
 import ../paint/ball
 import ../paint/canvas { Pen }
+import ../paint/guides
+import ../state/brush
+import ../state/hand
 import ../state/viewpoint
 import ../state/work
 
@@ -19,18 +22,45 @@ pub view Stage() {
   }
 
   task paint_glaze {
-    restart on viewpoint.camera
+    restart on viewpoint.camera, work.design.symmetry, hand.stroke, hand.landings
 
     await next_draw()
     pen = pen_for(document.element("canvas#glaze")) else return
+    if hand.wet_mark is some(mark) { ball.ink(pen, viewpoint.camera, mark) }
+    guides.scaffold(pen, viewpoint.camera, work.design.symmetry)
+    for point in hand.landings {
+      guides.landing(pen, viewpoint.camera, work.design.symmetry, point, brush.color)
+    }
+
     ball.light(pen)
     ball.hanger(pen, viewpoint.camera)
   }
 
-  <div class="stage" role="img" aria-label="The ball" on.mount={watch_size(element)}>
+  <div
+    class="stage"
+    role="img"
+    aria-label="The ball"
+    on.mount={watch_size(element)}
+    on.pointerdown={hand.press(event)}
+    on.pointermove={hand.move(event)}
+    on.pointerup={hand.lift()}
+    on.pointercancel={hand.cancel()}
+    on.pointerleave={hand.leave()}
+  >
     <canvas id="ink"></canvas>
     <canvas id="glaze"></canvas>
   </div>
+}
+
+pub view Tally() {
+  <p class="tally">
+    if hand.wet_mark is some(mark) {
+      "This stroke has {mark.copies.size} copies"
+    } else {
+      copies = work.marks.sum(mark => mark.copies.size)
+      "{work.marks.size.with_noun("stroke", "strokes")}, {copies.with_commas()} copies"
+    }
+  </p>
 }
 
 fn pen_for(layer: HTMLCanvasElement?) -> Pen? {

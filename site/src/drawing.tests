@@ -1,0 +1,30 @@
+import test_tabs
+
+import ./driving { begin_drag, drag, ink_at, open_still, tally }
+
+with test_tabs
+
+// The first ball has six lines with 120 copies each, 12 dots on corners and 60 on mirrors.
+test "a stroke appears where it's drawn, and across the mirror" {
+  tab = open_still()
+  expect tally(tab) == "8 strokes, 792 copies"
+  drag(tab, [(0.06, 0.35), (0.07, 0.38), (0.08, 0.41)])
+  expect tally(tab) == "9 strokes, 912 copies"
+  expect ink_at(tab, (0.07, 0.38)) == :rose and ink_at(tab, (-0.07, 0.38)) == :rose
+  expect ink_at(tab, (0.0, 0.35)) == :gold
+}
+
+test "a stroke beside a mirror is drawn onto it, and has half the copies" {
+  tab = open_still()
+  begin_drag(tab, [(0.025, 0.33), (0.025, 0.43)])
+  expect tally(tab) == "This stroke has 60 copies"
+  tab.pointer_up()
+  expect ink_at(tab, (0.0, 0.38)) == :rose and ink_at(tab, (0.025, 0.35)) == :gold
+}
+
+test "a click near the middle of a star puts one dot on each of the twelve" {
+  tab = open_still()
+  drag(tab, [(0.02, 0.17)])
+  expect tally(tab) == "9 strokes, 804 copies"
+  expect ink_at(tab, (-0.01, 0.163)) == :rose
+}

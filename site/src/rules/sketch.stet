@@ -1,0 +1,40 @@
+// A stroke that's still under the hand.
+import ./curve
+import ./design { Shape, largest_ring }
+import ./sphere { Point }
+
+pub type Form = freehand | straight | ring
+
+// A hand trembles by about this many pixels.
+const tremor = 4.0
+
+// `pixel` is the length on the ball of one pixel of the screen. The hand has been along `trail`,
+// and is now at `tip`.
+pub type Sketch { form: Form, pixel: F64, trail: List<Point>, tip: Point }
+  claim not @trail.is_empty()
+
+pub fn Sketch.new(form: Form, start: Point, pixel: F64) -> Sketch {
+  Sketch { form, pixel, trail: [start], tip: start }
+}
+
+fn Sketch.start(self) -> Point { @trail[0] }
+
+pub fn Sketch.move_to(edit self, point: Point) {
+  @tip = point
+  if sphere.distance(@trail[@trail.size - 1], point) >= tremor * @pixel { @trail.push(point) }
+}
+
+// A press that went nowhere is a dot, whatever the form.
+pub fn Sketch.shape(self) -> Shape {
+  span = sphere.distance(@start(), @tip)
+  match @form {
+    :freehand if @trail.size > 1 => design.line_through(@tidy_trail())
+    :straight if span >= tremor * @pixel => design.line_through([@start(), @tip])
+    :ring if span >= tremor * @pixel => :ring(design.spot_at(@start()), min(span, largest_ring))
+    else => :dot(design.spot_at(@start()))
+  }
+}
+
+fn Sketch.tidy_trail(self) -> List<Point> {
+  curve.simplified(curve.smoothed(@trail[..@trail.size - 1] + [@tip]), 0.3 * @pixel)
+}

@@ -1,0 +1,42 @@
+import ./mark { Mark }
+import ./patch
+import ./places { Place, at }
+import ./symmetry { Symmetry }
+
+fn shape_of(form: Form, points: [Point]) -> Shape {
+  var sketch = Sketch(form, points[0], 0.003)
+  for point in points { sketch.move_to(point) }
+  sketch.shape()
+}
+
+test "a press that only trembles is a dot" {
+  expect shape_of(each(Form.all), [at(0.0, 0.0), at(0.3, 0.2)]) == :dot(sphere.front)
+}
+
+test "a straight line ignores the way that the hand went" {
+  shape = shape_of(:straight, [at(0.0, 0.0), at(30.0, 5.0), at(0.0, 20.0)])
+  expect shape == design.line_through([at(0.0, 0.0), at(0.0, 20.0)])
+}
+
+test "a freehand line needs no points along a straight stretch, and ends where the hand did" {
+  shape = shape_of(:freehand, List.filled_by(101, i => at(0.0, F64(i) * 0.25)))
+  expect shape == design.line_through([at(0.0, 0.0), at(0.0, 25.0)])
+}
+
+test "a freehand line that goes out and comes back keeps its far end" {
+  shape = shape_of(:freehand, List.filled_by(41, i => at(0.0, F64(20 - (i - 20).abs()))))
+  expect shape is :line(spots) and spots.any(spot => sphere.distance(spot, at(0.0, 20.0)) < 0.01)
+}
+
+test "whatever a hand does makes a mark" (
+  form: Form,
+  places: [Place; 4],
+  symmetry: Symmetry,
+  is_filled: Bool,
+) {
+  shape = shape_of(form, places.map(place => place.point()))
+  mark = Mark(design.Stroke { shape, color: :gold, width: 0.2, reach: 0.08, is_filled }, symmetry)
+  expect symmetry.motions().size % mark.copies.size == 0
+  expect not mark.patches.is_empty()
+  expect mark.patches.all(it => it.spread <= patch.widest_spread + 1e-9)
+}
