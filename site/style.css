@@ -43,3 +43,58 @@ h1 em { color: var(--gold) }
 
 .stage { position: relative; flex: 1; min-height: 0; touch-action: none; user-select: none; cursor: crosshair }
 .stage canvas { position: absolute; inset: 0; width: 100%; height: 100% }
+
+/* The panel */
+
+.panel {
+  display: flex;
+  flex-direction: column;
+  gap: 1.15rem;
+  padding: 1rem 1.25rem;
+  overflow-y: auto;
+  border-inline-start: 1px solid var(--hairline);
+}
+
+.panel fieldset { display: grid; gap: 0.6rem; min-width: 0; margin: 0; padding: 0; border: 0 }
+.panel legend { width: 100%; margin-bottom: 0.55rem; padding: 0; font-weight: 600 }
+.panel legend span { float: inline-end; color: var(--muted-foreground); font-weight: 400 }
+
+.setting { display: flex; align-items: center; justify-content: space-between; gap: 0.75rem; font-weight: 400 }
+.setting small { margin-inline-start: 0.3rem; color: var(--muted-foreground) }
+.setting [type=range] { flex: 1; min-width: 0 }
+.nib { width: 26px; height: 26px; stroke: rgb(255 255 255 / 0.4); stroke-width: 0.002 }
+
+.solids, .patterns { display: grid; grid-auto-flow: column; grid-auto-columns: minmax(0, 1fr); gap: 0.35rem }
+
+.solids button, .patterns button {
+  display: grid;
+  justify-items: center;
+  justify-content: center;
+  gap: 0.2rem;
+  padding: 0.45rem 0 0.3rem;
+  border-radius: 0.6rem;
+  color: var(--muted-foreground);
+  font-size: 0.78rem;
+}
+
+.solids button:hover, .patterns button:hover { background: var(--glass); color: var(--foreground) }
+.solids button[aria-pressed=true] { background: rgb(242 193 78 / 0.1); box-shadow: inset 0 0 0 1px; color: var(--gold) }
+.solids svg { width: 38px; height: 38px; fill: currentColor; stroke: currentColor; stroke-width: 0.05; stroke-linejoin: round }
+.patterns canvas { width: 64px; height: 64px }
+
+.swatches { display: grid; grid-template-columns: repeat(6, 1fr); gap: 0.45rem }
+
+.swatches input {
+  appearance: none;
+  width: 100%;
+  height: 1.75rem;
+  margin: 0;
+  border: 1px solid rgb(255 255 255 / 0.22);
+  border-radius: 1rem;
+  background-image: none;
+  cursor: pointer;
+}
+
+.swatches input::before { content: none }
+.swatches input:checked { box-shadow: 0 0 0 2px var(--night), 0 0 0 4px var(--foreground) }
+.swatches input:focus-visible { outline-offset: 5px }

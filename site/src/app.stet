@@ -1,4 +1,7 @@
 // A kaleidoscope on a ball, which unwraps into paper strips.
+import widgets/tooltips
+
+import ./views/panel { Panel }
 import ./views/stage { Stage, Tally }
 
 view Page() {
@@ -6,6 +9,8 @@ view Page() {
     <header><h1>"A Kaleidoscope " <em>"in the Round"</em></h1></header>
     <main class="bench">
       <section class="scene"><Stage/><Tally/></section>
+      <Panel/>
     </main>
+    <tooltips.Tooltips/>
   </div>
 }

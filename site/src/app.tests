@@ -4,6 +4,7 @@ with test_tabs
 
 test "the page opens on a decorated ball, which is turning" {
   tab = open_tab("/")
+  tab.set_frame_rate(10)
   stage = tab.bounding_box(css("#ink"))
   var seen = Set<Int>()
   for _ in 0..4 {

@@ -5,19 +5,19 @@ import json { Json }
 import ./sphere { Point }
 import ./symmetry { Symmetry }
 
-pub table Color | label: Str | hex: Literal | is_dark: Bool {
-  snow          | "Snow"     | "#fdf8ee"    | false
-  gold          | "Gold"     | "#f2c14e"    | false
-  amber         | "Amber"    | "#e8853a"    | false
-  berry         | "Berry"    | "#cf3443"    | true
-  wine          | "Wine"     | "#701733"    | true
-  rose          | "Rose"     | "#f4a3b4"    | false
-  ice           | "Ice"      | "#a5dcef"    | false
-  cobalt        | "Cobalt"   | "#2f66d0"    | true
-  midnight      | "Midnight" | "#17245a"    | true
-  violet        | "Violet"   | "#7b4fc0"    | true
-  jade          | "Jade"     | "#35b597"    | false
-  pine          | "Pine"     | "#11553f"    | true
+pub table Color | label: Str | hex: Literal {
+  snow          | "Snow"     | "#fdf8ee"
+  gold          | "Gold"     | "#f2c14e"
+  amber         | "Amber"    | "#e8853a"
+  berry         | "Berry"    | "#cf3443"
+  wine          | "Wine"     | "#701733"
+  rose          | "Rose"     | "#f4a3b4"
+  ice           | "Ice"      | "#a5dcef"
+  cobalt        | "Cobalt"   | "#2f66d0"
+  midnight      | "Midnight" | "#17245a"
+  violet        | "Violet"   | "#7b4fc0"
+  jade          | "Jade"     | "#35b597"
+  pine          | "Pine"     | "#11553f"
 }
 
 pub const greatest_reach = 0.08
