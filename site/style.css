@@ -44,6 +44,42 @@ h1 em { color: var(--gold) }
 .stage { position: relative; flex: 1; min-height: 0; touch-action: none; user-select: none; cursor: crosshair }
 .stage canvas { position: absolute; inset: 0; width: 100%; height: 100% }
 
+.scene footer { display: flex; justify-content: space-between; gap: 1rem; padding: 0.5rem 1.25rem 0.9rem }
+.scene footer p { margin: 0 }
+.tally { flex: 0 0 12rem; color: var(--gold); font-variant-numeric: tabular-nums; text-align: end }
+
+.toolbar {
+  position: absolute;
+  top: 1rem;
+  display: flex;
+  flex-direction: column;
+  gap: 2px;
+  padding: 4px;
+  border: 1px solid var(--hairline);
+  border-radius: 0.9rem;
+  background: rgb(16 14 28 / 0.88);
+}
+
+.tools { left: 1rem }
+.toolbar hr { margin: 3px 6px; border: 0; border-top: 1px solid var(--hairline) }
+
+.toolbar button {
+  display: grid;
+  place-content: center;
+  justify-items: center;
+  gap: 0.15rem;
+  width: 3.6rem;
+  height: 3.2rem;
+  padding: 0;
+  border-radius: 0.65rem;
+  font-size: 0.72rem;
+}
+
+.toolbar svg { width: 19px; height: 19px }
+.toolbar button:hover:enabled { background: rgb(255 255 255 / 0.08) }
+.toolbar button[aria-pressed=true]:enabled { background: rgb(242 193 78 / 0.16); color: var(--gold) }
+.toolbar button:disabled { opacity: 0.35 }
+
 /* The panel */
 
 .panel {

@@ -1,14 +1,23 @@
 // A kaleidoscope on a ball, which unwraps into paper strips.
+import widgets/shortcuts
 import widgets/tooltips
 
+import ./state/commands { Command }
 import ./views/panel { Panel }
-import ./views/stage { Stage, Tally }
+import ./views/scene { Scene }
+
+var listener = shortcuts.Listener()
 
 view Page() {
-  <div class="studio dark">
+  <div
+    class="studio dark"
+    on.keydown={
+      if @listener.press(event, commands.with_keys()) is some(command) { commands.run(command) }
+    }
+  >
     <header><h1>"A Kaleidoscope " <em>"in the Round"</em></h1></header>
     <main class="bench">
-      <section class="scene"><Stage/><Tally/></section>
+      <Scene/>
       <Panel/>
     </main>
     <tooltips.Tooltips/>

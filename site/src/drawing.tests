@@ -28,3 +28,22 @@ test "a click near the middle of a star puts one dot on each of the twelve" {
   expect tally(tab) == "9 strokes, 804 copies"
   expect ink_at(tab, (-0.01, 0.163)) == :rose
 }
+
+test "a filled line between two mirrors makes a solid star" {
+  tab = open_still()
+  tab.click("Clear")
+  tab.click("Line")
+  tab.click("Fill")
+  drag(tab, [(0.02, 0.5), (0.5, 0.5), (0.08, 0.28)])
+  expect ink_at(tab, (-0.02, 0.35)) == :rose and ink_at(tab, (-0.2, 0.22)) == :rose
+  expect ink_at(tab, (0.12, 0.34)) == :midnight
+}
+
+test "a ring begun near a corner goes round it, once for each corner" {
+  tab = open_still()
+  tab.click("Clear")
+  tab.press("r")
+  drag(tab, [(0.01, 0.163), (0.21, 0.163)])
+  expect tally(tab) == "1 stroke, 12 copies"
+  expect ink_at(tab, (-0.2, 0.163)) == :rose and ink_at(tab, (-0.1, 0.163)) == :midnight
+}

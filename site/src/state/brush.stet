@@ -2,15 +2,18 @@
 import ../rules/design { Color, Width }
 import ../rules/sketch { Form }
 
+pub type Tool = | draw(Form)
 pub type Nib = Int where 1 <= it <= 10
 
-pub var form = Form.freehand
+pub var tool = Tool.draw(:freehand)
 pub var color = Color.rose
 pub var nib: Nib = 5
 pub var is_filled = false
 
 // Each nib is about a third wider than the one before.
 pub live width: Width = 0.016 * 1.35.powi(@nib - 5)
+
+pub fn set_tool(chosen: Tool) { @tool = chosen }
 
 pub fn set_color(chosen: Color) { @color = chosen }
 

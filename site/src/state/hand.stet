@@ -47,8 +47,8 @@ fn find_landings() -> List<Point> {
   }
 
   point = @hovered else return []
-  match brush.form {
-    :ring => [snap.center(point, symmetry, @reach)]
+  match brush.tool {
+    :draw(:ring) => [snap.center(point, symmetry, @reach)]
     else => [snap.end(point, symmetry.mirrors(), @reach)]
   }
 }
@@ -57,8 +57,8 @@ pub fn press(event: PointerEvent) {
   pixel = vec2(event.x, event.y)
   camera = viewpoint.camera
   viewpoint.set_spinning(false)
-  if event.button == 0 and camera.is_on_ball(pixel) {
-    @sketch = Sketch(brush.form, camera.point_at(pixel), 1.0 / camera.radius())
+  if event.button == 0 and camera.is_on_ball(pixel) and brush.tool is :draw(form) {
+    @sketch = Sketch(form, camera.point_at(pixel), 1.0 / camera.radius())
   }
 }
 

@@ -105,7 +105,7 @@ view Patterns() {
     <legend>"Start from"</legend>
     <div class="patterns">
       for pattern in Pattern.all {
-        <button class="plain" on.click={work.start_from(pattern.design())}>
+        <button class="plain" on.click={work.change_to(pattern.design())}>
           <canvas aria-hidden="true" on.mount={paint_thumbnail(element, pattern)}></canvas>
           {pattern.label}
         </button>

@@ -52,17 +52,6 @@ pub view Stage() {
   </div>
 }
 
-pub view Tally() {
-  <p class="tally">
-    if hand.wet_mark is some(mark) {
-      "This stroke has {mark.copies.size} copies"
-    } else {
-      copies = work.marks.sum(mark => mark.copies.size)
-      "{work.marks.size.with_noun("stroke", "strokes")}, {copies.with_commas()} copies"
-    }
-  </p>
-}
-
 fn pen_for(layer: HTMLCanvasElement?) -> Pen? {
   pen = try canvas.cleared(try layer, viewpoint.camera.stage, canvas.screen_density())
   ball.aim(pen, viewpoint.camera)

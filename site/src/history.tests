@@ -1,0 +1,59 @@
+import test_tabs
+
+import ./driving { drag, ink_at, open_still, tally }
+
+with test_tabs
+
+test "Undo and Redo step through strokes, Clear and patterns" {
+  tab = open_still()
+  expect tab.is_disabled("Undo") and tab.is_disabled("Redo")
+  tab.click("Clear")
+  expect tally(tab) == "0 strokes, 0 copies" and tab.is_disabled("Clear")
+  drag(tab, [(0.0, 0.35)])
+  tab.click("Peppermint")
+  tab.click("Undo")
+  expect tally(tab) == "1 stroke, 60 copies" and tab.is_checked("Mirrors")
+  tab.press("ctrl+z")
+  expect ink_at(tab, (0.0, 0.35)) == :midnight
+  tab.press("ctrl+z")
+  expect ink_at(tab, (0.0, 0.35)) == :gold and tab.is_disabled("Undo")
+  tab.click("Redo")
+  tab.press("ctrl+shift+z")
+  expect ink_at(tab, (0.0, 0.35)) == :rose
+}
+
+test "choosing what's already chosen leaves nothing to undo" {
+  tab = open_still()
+  tab.click("Icosahedron")
+  tab.click("Starlight")
+  expect tab.is_disabled("Undo")
+}
+
+test "the ball is still there after a reload" {
+  tab = open_still()
+  drag(tab, [(0.0, 0.35)])
+  tab.reload()
+  expect tally(tab) == "9 strokes, 852 copies" and ink_at(tab, (0.0, 0.35)) == :rose
+}
+
+test "two tabs draw on one ball, and neither can undo the other's stroke" {
+  (first, second) = (open_still(), open_still())
+  drag(first, [(0.0, 0.35)])
+  drag(second, [(0.0, 0.45)])
+  expect tally(first) == "10 strokes, 912 copies" and first.is_disabled("Undo")
+}
+
+test "a saved ball that can't be read gives way to the first pattern" {
+  tab = open_still()
+  tab.store(:local, "design", `{"strokes": 7}`)
+  tab.reload()
+  expect tally(tab) == "8 strokes, 792 copies"
+}
+
+test "drawing goes on when the browser has no room to save" {
+  tab = open_still()
+  tab.set_storage_full(true)
+  drag(tab, [(0.0, 0.35)])
+  drag(tab, [(0.0, 0.45)])
+  expect tally(tab) == "10 strokes, 912 copies"
+}

@@ -1,0 +1,56 @@
+// The ball, with its tools round it and a line of help below.
+import icons { Icon }
+
+import ../state/brush { Tool }
+import ../state/commands { Command }
+import ../state/hand
+import ../state/work
+import ./stage { Stage }
+
+pub view Scene() {
+  <section class="scene">
+    <Stage/>
+    <div class="toolbar tools" role="group" aria-label="Tools">
+      <Button command={:pen}><Icon name={icons.pencil}/></Button>
+      <Button command={:line}><Icon name={icons.slash}/></Button>
+      <Button command={:ring}><Icon name={icons.circle_dot}/></Button>
+      <hr/>
+      <Button command={:undo}><Icon name={icons.undo_2}/></Button>
+      <Button command={:redo}><Icon name={icons.redo_2}/></Button>
+      <Button command={:clear}><Icon name={icons.trash_2}/></Button>
+    </div>
+    <footer>
+      <p class="hint">{hint(brush.tool, work.design.symmetry.has_mirrors)}</p>
+      <Tally/>
+    </footer>
+  </section>
+}
+
+view Button(command: Command, children: view()) {
+  <button
+    class="plain"
+    aria-pressed={commands.is_on(command)}
+    disabled={not commands.is_available(command)}
+    on.click={commands.run(command)}
+  >
+    children()
+    {command.label}
+  </button>
+}
+
+table hint(tool: Tool, has_mirrors: Bool) -> Str {
+  :draw(:ring) | _     => "Drag out from the ring's center. Click for a dot."
+  :draw(_)     | true  => "Draw on the ball. Go from mirror to mirror, and the copies join up."
+  :draw(_)     | false => "Draw on the ball. The copies wheel round the small circles."
+}
+
+view Tally() {
+  <p class="tally">
+    if hand.wet_mark is some(mark) {
+      "This stroke has {mark.copies.size} copies"
+    } else {
+      copies = work.marks.sum(mark => mark.copies.size)
+      "{work.marks.size.with_noun("stroke", "strokes")}, {copies.with_commas()} copies"
+    }
+  </p>
+}
