@@ -42,6 +42,9 @@ h1 em { color: var(--gold) }
 }
 
 .stage { position: relative; flex: 1; min-height: 0; touch-action: none; user-select: none; cursor: crosshair }
+.stage.grabs { cursor: grab }
+.stage.grabbed { cursor: grabbing }
+.stage:focus-visible { outline: 1px solid rgb(242 193 78 / 0.5); outline-offset: -1px }
 .stage canvas { position: absolute; inset: 0; width: 100%; height: 100% }
 
 .scene footer { display: flex; justify-content: space-between; gap: 1rem; padding: 0.5rem 1.25rem 0.9rem }

@@ -41,6 +41,8 @@ pub fn Camera.turn_by(edit self, right: F64, down: F64) {
   @tilt = (@tilt + down).clamp(-pi / 2.0, pi / 2.0)
 }
 
+pub fn Camera.zoom_by(edit self, factor: F64) { @zoom = (@zoom * factor).clamp(1.0, greatest_zoom) }
+
 // The part of a patch's outline that faces the viewer, closed along the ball's rim.
 pub fn near_side(outline: [Point]) -> List<Point> {
   var kept = List<Point>()

@@ -1,16 +1,27 @@
 // Everything that the buttons round the ball do. Most have a key too.
 import widgets/shortcuts
 
+import ../rules/camera { greatest_zoom }
 import ./brush
+import ./hand
+import ./viewpoint
 import ./work
 
-pub table Command | label: Str | keys: Str {
-  pen             | "Pen"      | "p"
-  line            | "Line"     | "l"
-  ring            | "Ring"     | "r"
-  undo            | "Undo"     | "mod+z"
-  redo            | "Redo"     | "mod+shift+z"
-  clear           | "Clear"    | ""
+const zoom_step = 1.6
+
+pub table Command | label: Str         | keys: Str {
+  pen             | "Pen"              | "p"
+  line            | "Line"             | "l"
+  ring            | "Ring"             | "r"
+  turn            | "Turn"             | "t"
+  undo            | "Undo"             | "mod+z"
+  redo            | "Redo"             | "mod+shift+z"
+  clear           | "Clear"            | ""
+  spin            | "Spin"             | "s"
+  guides          | "Guides"           | "g"
+  zoom_in         | "Zoom in"          | "plus"
+  zoom_out        | "Zoom out"         | "-"
+  cancel          | "Drop this stroke" | "escape"
 }
 
 pub fn with_keys() -> List<shortcuts.Command<Command>> {
@@ -22,9 +33,15 @@ pub fn run(command: Command) {
     :pen => brush.set_tool(:draw(:freehand))
     :line => brush.set_tool(:draw(:straight))
     :ring => brush.set_tool(:draw(:ring))
+    :turn => brush.set_tool(:turn)
     :undo => work.undo()
     :redo => work.redo()
     :clear => work.clear()
+    :spin => viewpoint.set_spinning(not viewpoint.is_spinning)
+    :guides => viewpoint.toggle_guides()
+    :zoom_in => viewpoint.zoom_by(zoom_step)
+    :zoom_out => viewpoint.zoom_by(1.0 / zoom_step)
+    :cancel => hand.cancel()
   }
 }
 
@@ -34,6 +51,9 @@ pub fn is_on(command: Command) -> Bool? {
     :pen => brush.tool == :draw(:freehand)
     :line => brush.tool == :draw(:straight)
     :ring => brush.tool == :draw(:ring)
+    :turn => brush.tool == :turn
+    :spin => viewpoint.is_spinning
+    :guides => viewpoint.shows_guides
     else => none
   }
 }
@@ -43,6 +63,8 @@ pub fn is_available(command: Command) -> Bool {
     :undo => work.can_undo
     :redo => work.can_redo
     :clear => not work.design.strokes.is_empty()
+    :zoom_in => viewpoint.camera.zoom < greatest_zoom
+    :zoom_out => viewpoint.camera.zoom > 1.0
     else => true
   }
 }

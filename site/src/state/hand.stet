@@ -1,5 +1,6 @@
 // What the pointer is doing on the stage.
 import vectors { vec2 }
+import extra/gestures { Pointers }
 
 import ../rules/camera { Pixel }
 import ../rules/design { Reach, Stroke, greatest_reach }
@@ -14,12 +15,15 @@ import ./work
 // An end is caught by a mirror that's within this many pixels.
 const reach_in_pixels = 13.0
 
+var pointers = Pointers()
 var sketch: Sketch? = none
 var pointer: Pixel? = none
 
 live reach: Reach = min(reach_in_pixels / viewpoint.camera.radius(), greatest_reach)
 
-live hovered: Point? = if @pointer is some(pixel) and viewpoint.camera.is_on_ball(pixel) {
+pub live is_turning = @pointers.count() > 0 and @sketch is none
+
+pub live hovered: Point? = if @pointer is some(pixel) and viewpoint.camera.is_on_ball(pixel) {
   viewpoint.camera.point_at(pixel)
 } else {
   none
@@ -46,35 +50,61 @@ fn find_landings() -> List<Point> {
     return [anchors[0], anchors[anchors.size - 1]]
   }
 
+  if @is_turning { return [] }
   point = @hovered else return []
   match brush.tool {
     :draw(:ring) => [snap.center(point, symmetry, @reach)]
-    else => [snap.end(point, symmetry.mirrors(), @reach)]
+    :draw(_) => [snap.end(point, symmetry.mirrors(), @reach)]
+    else => []
   }
 }
 
+// One pointer on the ball draws. Any other press turns the ball, and a second finger takes back
+// what the first had begun.
 pub fn press(event: PointerEvent) {
-  pixel = vec2(event.x, event.y)
-  camera = viewpoint.camera
+  @pointers.press(event)
+  @sketch = none
   viewpoint.set_spinning(false)
-  if event.button == 0 and camera.is_on_ball(pixel) and brush.tool is :draw(form) {
+
+  (pixel, camera) = (vec2(event.x, event.y), viewpoint.camera)
+  if @pointers.count() > 1 or not is_plain(event) or not camera.is_on_ball(pixel) { return }
+  if brush.tool is :draw(form) {
     @sketch = Sketch(form, camera.point_at(pixel), 1.0 / camera.radius())
   }
 }
 
+fn is_plain(event: PointerEvent) -> Bool { event.button == 0 and not event.shift }
+
 pub fn move(event: PointerEvent) {
   pixel = vec2(event.x, event.y)
   @pointer = pixel
+  motion = @pointers.move(event)
   point = viewpoint.camera.point_at(pixel)
-  if edit @sketch is some(sketch) { sketch.move_to(point) }
+  if edit @sketch is some(sketch) {
+    sketch.move_to(point)
+  } else if motion is some(drag) {
+    viewpoint.follow(drag)
+  }
 }
 
-pub fn lift() {
+pub fn lift(event: PointerEvent) {
+  @pointers.lift(event)
   if @stroke is some(stroke) { work.add(stroke) }
   @sketch = none
 }
 
 pub fn leave() { @pointer = none }
 
-// Drops a stroke that was interrupted.
-pub fn cancel() { @sketch = none }
+// Drops whatever the pointers were doing.
+pub fn cancel() {
+  @pointers = Pointers()
+  @sketch = none
+}
+
+// A button that's let go in another window may never be reported.
+task cancel_on_leaving {
+  loop {
+    await Window.wait_for(["blur"])
+    cancel()
+  }
+}

@@ -1,4 +1,6 @@
 // Where the ball is seen from, and its slow spin.
+import extra/gestures
+
 import ../rules/camera { Camera, Pixel }
 
 // In radians a second.
@@ -6,10 +8,26 @@ const spin_speed = 0.2
 
 pub var camera = Camera {}
 pub var is_spinning = not Window.matches_media("(prefers-reduced-motion: reduce)")
+pub var shows_guides = true
 
 pub fn resize(stage: Pixel) { @camera.stage = stage }
 
 pub fn set_spinning(is_on: Bool) { @is_spinning = is_on }
+
+pub fn toggle_guides() { @shows_guides = not @shows_guides }
+
+pub fn zoom_by(factor: F64) { @camera.zoom_by(factor) }
+
+// Follows a drag, a pinch or the wheel.
+pub fn follow(motion: gestures.Motion) {
+  turn_by(motion.dx / @camera.radius(), motion.dy / @camera.radius())
+  zoom_by(motion.scale)
+}
+
+pub fn turn_by(right: F64, down: F64) {
+  @is_spinning = false
+  @camera.turn_by(right, down)
+}
 
 task spin {
   run while @is_spinning

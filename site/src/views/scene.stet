@@ -14,10 +14,17 @@ pub view Scene() {
       <Button command={:pen}><Icon name={icons.pencil}/></Button>
       <Button command={:line}><Icon name={icons.slash}/></Button>
       <Button command={:ring}><Icon name={icons.circle_dot}/></Button>
+      <Button command={:turn}><Icon name={icons.hand}/></Button>
       <hr/>
       <Button command={:undo}><Icon name={icons.undo_2}/></Button>
       <Button command={:redo}><Icon name={icons.redo_2}/></Button>
       <Button command={:clear}><Icon name={icons.trash_2}/></Button>
+    </div>
+    <div class="toolbar looks" role="group" aria-label="View">
+      <Button command={:spin}><Icon name={icons.rotate_3d}/></Button>
+      <Button command={:guides}><Icon name={icons.globe}/></Button>
+      <Button command={:zoom_in}><Icon name={icons.zoom_in}/></Button>
+      <Button command={:zoom_out}><Icon name={icons.zoom_out}/></Button>
     </div>
     <footer>
       <p class="hint">{hint(brush.tool, work.design.symmetry.has_mirrors)}</p>
@@ -39,6 +46,7 @@ view Button(command: Command, children: view()) {
 }
 
 table hint(tool: Tool, has_mirrors: Bool) -> Str {
+  :turn        | _     => "Drag to turn the ball. With any tool, you can also drag beside it."
   :draw(:ring) | _     => "Drag out from the ring's center. Click for a dot."
   :draw(_)     | true  => "Draw on the ball. Go from mirror to mirror, and the copies join up."
   :draw(_)     | false => "Draw on the ball. The copies wheel round the small circles."

@@ -2,6 +2,7 @@
 // while the pointer moves over it.
 import browser
 import vectors { vec2 }
+import extra/gestures
 
 import ../paint/ball
 import ../paint/canvas { Pen }
@@ -11,7 +12,13 @@ import ../state/hand
 import ../state/viewpoint
 import ../state/work
 
+const key_turn = 15.0.to_radians()
+
 pub view Stage() {
+  // A spinning ball is there to be admired, until the pointer comes to draw on it.
+  live has_guides =
+    viewpoint.shows_guides and (not viewpoint.is_spinning or hand.hovered is not none)
+
   task paint_ink {
     restart on work.design, viewpoint.camera
 
@@ -22,12 +29,12 @@ pub view Stage() {
   }
 
   task paint_glaze {
-    restart on viewpoint.camera, work.design.symmetry, hand.stroke, hand.landings
+    restart on viewpoint.camera, work.design.symmetry, hand.stroke, hand.landings, @has_guides
 
     await next_draw()
     pen = pen_for(document.element("canvas#glaze")) else return
     if hand.wet_mark is some(mark) { ball.ink(pen, viewpoint.camera, mark) }
-    guides.scaffold(pen, viewpoint.camera, work.design.symmetry)
+    if @has_guides { guides.scaffold(pen, viewpoint.camera, work.design.symmetry) }
     for point in hand.landings {
       guides.landing(pen, viewpoint.camera, work.design.symmetry, point, brush.color)
     }
@@ -38,14 +45,23 @@ pub view Stage() {
 
   <div
     class="stage"
+    class.grabs={brush.tool == :turn or hand.hovered is none}
+    class.grabbed={hand.is_turning}
+    tabindex="0"
     role="img"
     aria-label="The ball"
     on.mount={watch_size(element)}
     on.pointerdown={hand.press(event)}
     on.pointermove={hand.move(event)}
-    on.pointerup={hand.lift()}
+    on.pointerup={hand.lift(event)}
     on.pointercancel={hand.cancel()}
     on.pointerleave={hand.leave()}
+    on.contextmenu={event.prevent_default()}
+    on.wheel.prevent={viewpoint.follow(gestures.wheel(event, always_zooms: true))}
+    on.keydown.left.prevent={viewpoint.turn_by(-key_turn, 0.0)}
+    on.keydown.right.prevent={viewpoint.turn_by(key_turn, 0.0)}
+    on.keydown.up.prevent={viewpoint.turn_by(0.0, -key_turn)}
+    on.keydown.down.prevent={viewpoint.turn_by(0.0, key_turn)}
   >
     <canvas id="ink"></canvas>
     <canvas id="glaze"></canvas>
