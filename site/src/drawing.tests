@@ -47,3 +47,21 @@ test "a ring begun near a corner goes round it, once for each corner" {
   expect tally(tab) == "1 stroke, 12 copies"
   expect ink_at(tab, (-0.2, 0.163)) == :rose and ink_at(tab, (-0.1, 0.163)) == :midnight
 }
+
+test "the eraser takes the topmost stroke by any of its copies, and nothing from bare paper" {
+  tab = open_still()
+  tab.click("Erase")
+  drag(tab, [(0.0, 0.66)])
+  expect tally(tab) == "8 strokes, 792 copies"
+  drag(tab, [(-0.15, 0.21)])
+  expect tally(tab) == "7 strokes, 672 copies" and ink_at(tab, (0.0, 0.35)) == :cobalt
+  tab.click("Undo")
+  expect ink_at(tab, (0.0, 0.35)) == :gold
+}
+
+test "a drag with the eraser only turns the ball" {
+  tab = open_still()
+  tab.click("Erase")
+  drag(tab, [(0.0, 0.35), (0.2, 0.35)])
+  expect tally(tab) == "8 strokes, 792 copies"
+}

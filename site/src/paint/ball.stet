@@ -35,6 +35,13 @@ pub fn ink(pen: Pen, camera: Camera, mark: Mark) {
   }
 }
 
+// Dims everything but one mark.
+pub fn single_out(pen: Pen, camera: Camera, mark: Mark) {
+  pen.fill_style = "rgb(70 66 88 / 0.65)"
+  fill_disc(pen)
+  ink(pen, camera, mark)
+}
+
 fn follow(pen: Pen, outline: [Point]) {
   for point in outline { pen.line_to(point.x, point.y) }
 }

@@ -24,7 +24,7 @@ pub fn simplified(line: [Point], tolerance: F64) -> List<Point> {
   if line.size <= 2 { return line }
   var kept: List<Point> = [line[0]], from = 0
   for to in 2..line.size {
-    if line[from + 1..to].any(point => stray(point, line[from], line[to]) > tolerance) {
+    if line[from + 1..to].any(point => sphere.stray(point, line[from], line[to]) > tolerance) {
       from = to - 1
       kept.push(line[from])
     }
@@ -32,15 +32,4 @@ pub fn simplified(line: [Point], tolerance: F64) -> List<Point> {
 
   kept.push(line[line.size - 1])
   kept
-}
-
-// How far a point is from the shortest way between two others.
-fn stray(point: Point, from: Point, to: Point) -> F64 {
-  pole = from.cross(to).normalize_or_zero()
-  is_beside = from.cross(point).dot(pole) > 0.0 and point.cross(to).dot(pole) > 0.0
-  if is_beside {
-    point.dot(pole).abs()
-  } else {
-    min((point - from).length(), (point - to).length())
-  }
 }

@@ -22,6 +22,15 @@ pub fn Mark.new(stroke: Stroke, symmetry: Symmetry) -> Mark {
   }
 }
 
+// The position of the topmost mark that has a copy at this point.
+pub fn find_at(marks: [Mark], point: Point, slack: F64) -> Int? {
+  marks.find_last_where(mark => {
+    mark.copies.any(
+      motion => mark.patches.any(it => it.touches(motion.transpose().apply(point), slack))
+    )
+  })
+}
+
 // The points that say where a stroke is, once it has been snapped.
 pub fn anchors_of(stroke: Stroke, symmetry: Symmetry) -> List<Point> {
   match stroke.shape {

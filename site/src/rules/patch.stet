@@ -22,6 +22,20 @@ pub fn Patch.moved(self, motion: Motion) -> Patch {
   }
 }
 
+// Whether a point is in the patch, or within `slack` of it.
+pub fn Patch.touches(self, point: Point, slack: F64) -> Bool {
+  if sphere.distance(point, @center) > @spread + slack { return false }
+  var angle = 0.0
+  for i in 1..@outline.size {
+    (from, to) = (@outline[i - 1], @outline[i])
+    if sphere.stray(point, from, to) <= slack { return true }
+    angle += point.dot(from.cross(to)).atan2(point.cross(from).dot(point.cross(to)))
+  }
+
+  // Seen from inside, the outline goes all the way round.
+  angle.abs() > pi
+}
+
 // The area inside a loop. A loop that's too large is pulled in.
 pub fn inside(border: [Point]) -> Patch {
   require not border.is_empty()

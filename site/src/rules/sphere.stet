@@ -79,3 +79,14 @@ fn add_steps(edit steps: List<Point>, from: Point, to: Point) {
     steps.push(to)
   }
 }
+
+// How far a point is from the shortest way between two others.
+pub fn stray(point: Point, from: Point, to: Point) -> F64 {
+  pole = from.cross(to).normalize_or_zero()
+  is_beside = from.cross(point).dot(pole) > 0.0 and point.cross(to).dot(pole) > 0.0
+  if is_beside {
+    point.dot(pole).abs()
+  } else {
+    min((point - from).length(), (point - to).length())
+  }
+}

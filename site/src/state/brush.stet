@@ -2,7 +2,7 @@
 import ../rules/design { Color, Width }
 import ../rules/sketch { Form }
 
-pub type Tool = draw(Form) | turn
+pub type Tool = draw(Form) | erase | turn
 pub type Nib = Int where 1 <= it <= 10
 
 pub var tool = Tool.draw(:freehand)

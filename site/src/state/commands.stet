@@ -13,6 +13,7 @@ pub table Command | label: Str         | keys: Str {
   pen             | "Pen"              | "p"
   line            | "Line"             | "l"
   ring            | "Ring"             | "r"
+  erase           | "Erase"            | "e"
   turn            | "Turn"             | "t"
   undo            | "Undo"             | "mod+z"
   redo            | "Redo"             | "mod+shift+z"
@@ -33,6 +34,7 @@ pub fn run(command: Command) {
     :pen => brush.set_tool(:draw(:freehand))
     :line => brush.set_tool(:draw(:straight))
     :ring => brush.set_tool(:draw(:ring))
+    :erase => brush.set_tool(:erase)
     :turn => brush.set_tool(:turn)
     :undo => work.undo()
     :redo => work.redo()
@@ -51,6 +53,7 @@ pub fn is_on(command: Command) -> Bool? {
     :pen => brush.tool == :draw(:freehand)
     :line => brush.tool == :draw(:straight)
     :ring => brush.tool == :draw(:ring)
+    :erase => brush.tool == :erase
     :turn => brush.tool == :turn
     :spin => viewpoint.is_spinning
     :guides => viewpoint.shows_guides

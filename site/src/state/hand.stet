@@ -14,6 +14,7 @@ import ./work
 
 // An end is caught by a mirror that's within this many pixels.
 const reach_in_pixels = 13.0
+const eraser_radius_in_pixels = 4.0
 
 var pointers = Pointers()
 var sketch: Sketch? = none
@@ -42,6 +43,14 @@ pub live wet_mark: Mark? = @stroke.map(it => Mark(it, work.design.symmetry))
 
 // Where the stroke's ends will land, or before there's a stroke, where it would begin.
 pub live landings: List<Point> = find_landings()
+
+// The position of the stroke that a click would erase.
+pub live under_eraser: Int? = find_under_eraser()
+
+fn find_under_eraser() -> Int? {
+  if brush.tool != :erase or @pointers.count() > 0 { return none }
+  mark.find_at(work.marks, try @hovered, eraser_radius_in_pixels / viewpoint.camera.radius())
+}
 
 fn find_landings() -> List<Point> {
   symmetry = work.design.symmetry
@@ -88,8 +97,14 @@ pub fn move(event: PointerEvent) {
 }
 
 pub fn lift(event: PointerEvent) {
-  @pointers.lift(event)
-  if @stroke is some(stroke) { work.add(stroke) }
+  was_click = @pointers.lift(event) and is_plain(event)
+  @pointer = vec2(event.x, event.y)
+  if @stroke is some(stroke) {
+    work.add(stroke)
+  } else if was_click and @under_eraser is some(position) {
+    work.erase(position)
+  }
+
   @sketch = none
 }
 

@@ -21,6 +21,12 @@ pub fn add(stroke: Stroke) {
   change_to(Design { ..@design, strokes: @design.strokes + [stroke] })
 }
 
+pub fn erase(position: Int) {
+  var strokes = copy @design.strokes
+  _ = strokes.remove(position)
+  change_to(Design { ..@design, strokes })
+}
+
 pub fn clear() { change_to(Design { ..@design, strokes: [] }) }
 
 pub fn set_symmetry(symmetry: Symmetry) { change_to(Design { ..@design, symmetry }) }

@@ -14,6 +14,7 @@ pub view Scene() {
       <Button command={:pen}><Icon name={icons.pencil}/></Button>
       <Button command={:line}><Icon name={icons.slash}/></Button>
       <Button command={:ring}><Icon name={icons.circle_dot}/></Button>
+      <Button command={:erase}><Icon name={icons.eraser}/></Button>
       <Button command={:turn}><Icon name={icons.hand}/></Button>
       <hr/>
       <Button command={:undo}><Icon name={icons.undo_2}/></Button>
@@ -46,6 +47,7 @@ view Button(command: Command, children: view()) {
 }
 
 table hint(tool: Tool, has_mirrors: Bool) -> Str {
+  :erase       | _     => "Click any copy of a stroke to erase them all."
   :turn        | _     => "Drag to turn the ball. With any tool, you can also drag beside it."
   :draw(:ring) | _     => "Drag out from the ring's center. Click for a dot."
   :draw(_)     | true  => "Draw on the ball. Go from mirror to mirror, and the copies join up."

@@ -29,11 +29,20 @@ pub view Stage() {
   }
 
   task paint_glaze {
-    restart on viewpoint.camera, work.design.symmetry, hand.stroke, hand.landings, @has_guides
+    restart on viewpoint.camera,
+      work.design,
+      hand.stroke,
+      hand.landings,
+      hand.under_eraser,
+      @has_guides
 
     await next_draw()
     pen = pen_for(document.element("canvas#glaze")) else return
     if hand.wet_mark is some(mark) { ball.ink(pen, viewpoint.camera, mark) }
+    if hand.under_eraser is some(position) {
+      ball.single_out(pen, viewpoint.camera, work.marks[position])
+    }
+
     if @has_guides { guides.scaffold(pen, viewpoint.camera, work.design.symmetry) }
     for point in hand.landings {
       guides.landing(pen, viewpoint.camera, work.design.symmetry, point, brush.color)
