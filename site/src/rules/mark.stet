@@ -47,7 +47,7 @@ fn patches_of(stroke: Stroke, anchors: [Point], symmetry: Symmetry) -> List<Patc
   line: List<Point> = match stroke.shape {
     :dot(_) => return patch.ribbon(anchors, stroke.width * dot_scale)
     :ring(_, radius) => patch.circle(anchors[0], radius)
-    :line(_) => anchors
+    :line(_) => copy anchors
   }
 
   var patches = patch.ribbon(line, stroke.width)

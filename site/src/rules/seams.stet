@@ -1,0 +1,115 @@
+// Cuts an outline where it crosses from one paper strip to the next. It's all in whole numbers, so
+// that the two sides of a seam agree exactly.
+
+pub const strip_width = 1_000_000
+
+// A point on a chart of the ball. `east` counts `strip_width` to each strip, and goes on counting
+// past the last one. `north` is the latitude.
+pub data Knot { east: Int, north: Int }
+
+// The part of an outline that's on one strip, with `east` measured from that strip's left edge.
+pub data Piece { strip: Int, outline: List<Knot> }
+
+pub fn cut(outline: [Knot], strip_count: Int) -> List<Piece> {
+  require strip_count > 0 and not outline.is_empty()
+
+  // What leaves a strip enters its neighbor, at the same heights and in the same order. The last
+  // strip's neighbor is the first.
+  claim every i in 1..result.size {
+    result[i].strip == (result[i - 1].strip + 1).floor_mod(strip_count)
+  }
+
+  claim every i in 1..result.size {
+    heights_at(result[i - 1].outline, strip_width) == heights_at(result[i].outline, 0)
+  }
+
+  // Nothing reaches a seam without having a piece on the other side.
+  claim result.size > 0
+  claim every knot in result[0].outline { knot.east > 0 }
+  claim every knot in result[result.size - 1].outline { knot.east < strip_width }
+
+  // No ink falls outside its strip.
+  claim every piece in result {
+    every knot in piece.outline { 0 <= knot.east <= strip_width }
+  }
+
+  knots = with_crossings(outline)
+  (first, last) = strips_touched(knots)
+  List.filled_by(last - first + 1, i => {
+    Piece { strip: (first + i).floor_mod(strip_count), outline: part_on(knots, first + i) }
+  })
+}
+
+spec fn heights_at(outline: [Knot], east: Int) -> [Int] {
+  outline.filter(knot => knot.east == east).map(knot => knot.north)
+}
+
+// A knot that's right on a seam touches the strips on both sides.
+fn strips_touched(knots: [Knot]) -> (Int, Int) {
+  require not knots.is_empty()
+  claim result.0 <= result.1
+  claim every knot in knots {
+    result.0 * strip_width < knot.east < (result.1 + 1) * strip_width
+  }
+
+  var least = knots[0].east, most = knots[0].east
+  for knot in knots {
+    least = min(least, knot.east)
+    most = max(most, knot.east)
+  }
+
+  ((least - 1).floor_div(strip_width), most.floor_div(strip_width))
+}
+
+fn part_on(knots: [Knot], strip: Int) -> List<Knot> {
+  claim heights_at(result, 0) == heights_at(knots, strip * strip_width)
+  claim heights_at(result, strip_width) == heights_at(knots, (strip + 1) * strip_width)
+  claim every knot in result {
+    0 <= knot.east <= strip_width
+      and any source in knots { source.east == knot.east + strip * strip_width }
+  }
+
+  var part = List<Knot>()
+  for knot in knots {
+    east = knot.east - strip * strip_width
+    if 0 <= east <= strip_width { part.push(Knot { east, north: knot.north }) }
+  }
+
+  part
+}
+
+// The same outline, with a knot added wherever it crosses a seam.
+fn with_crossings(outline: [Knot]) -> List<Knot> {
+  require not outline.is_empty()
+  claim result.size >= outline.size
+  claim every i in 1..result.size { not jumps_seam(result[i - 1].east, result[i].east) }
+
+  var knots: List<Knot> = [outline[0]]
+  for to in outline[1..] {
+    while next_crossing(knots[knots.size - 1], to) is some(crossing) { knots.push(crossing) }
+    knots.push(to)
+  }
+
+  knots
+}
+
+spec fn jumps_seam(a: Int, b: Int) -> Bool {
+  (min(a, b).floor_div(strip_width) + 1) * strip_width < max(a, b)
+}
+
+fn next_crossing(from: Knot, to: Knot) -> Knot? {
+  claim not jumps_seam(from.east, (result else to).east)
+
+  seam = if to.east > from.east {
+    from.east.floor_div(strip_width) + 1
+  } else {
+    (from.east - 1).floor_div(strip_width)
+  }
+
+  east = seam * strip_width
+  if not (min(from.east, to.east) < east < max(from.east, to.east)) { return none }
+  Knot {
+    east,
+    north: from.north + (to.north - from.north) * (east - from.east) / (to.east - from.east),
+  }
+}

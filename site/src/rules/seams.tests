@@ -1,0 +1,24 @@
+// Each corner is tenths of a strip to the east, and a height.
+fn knots(corners: [(Int, Int)]) -> List<Knot> {
+  corners.map(((tenths, north)) => Knot { east: tenths * 100_000, north })
+}
+
+test "a triangle is cut where its sides cross the seam" {
+  expect cut(knots([(5, 0), (15, 100), (5, 400), (5, 0)]), 12) == [
+    Piece { strip: 0, outline: knots([(5, 0), (10, 50), (10, 250), (5, 400), (5, 0)]) },
+    Piece { strip: 1, outline: knots([(0, 50), (5, 100), (0, 250)]) },
+  ]
+}
+
+test "a long step is cut at every seam, and goes from the first strip to the last" {
+  expect cut(knots([(5, 0), (-15, 400)]), 12) == [
+    Piece { strip: 10, outline: knots([(10, 300), (5, 400)]) },
+    Piece { strip: 11, outline: knots([(10, 100), (0, 300)]) },
+    Piece { strip: 0, outline: knots([(5, 0), (0, 100)]) },
+  ]
+}
+
+test "an outline that stays on one strip is left whole" {
+  expect cut(knots([(31, 0), (39, 7)]), 12)
+    == [Piece { strip: 3, outline: knots([(1, 0), (9, 7)]) }]
+}
