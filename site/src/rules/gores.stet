@@ -1,0 +1,137 @@
+// Unwraps the ball into gores, the pointed strips that cover a globe. A strip keeps true lengths
+// down its middle and along every line of latitude. The first begins at the ball's back.
+import math { pi, tau }
+import vectors { Vec2, vec2 }
+
+import ./design { Color }
+import ./mark { Mark }
+import ./patch { Patch }
+import ./seams { Knot, strip_width }
+import ./sphere { Point }
+
+pub type StripCount = Int where 6 <= it <= 24
+
+// A place on a strip, measured from its middle in radii of the ball, with y going up.
+pub type Flat = Vec2<F64>
+
+// The loops of one patch that fall on one strip. They have to be filled together, since one may
+// be a hole in another.
+pub data Blot { color: Color, loops: List<List<Flat>> }
+
+// A strip's ink, from the bottom layer up.
+pub data Strip { blots: List<Blot> = [] }
+
+const north_pole = 1_000_000
+
+pub fn unwrap(marks: [Mark], count: StripCount) -> List<Strip> {
+  var strips = List.filled(count, Strip {})
+  for mark in marks {
+    for motion in mark.copies {
+      for patch in mark.patches { lay(edit strips, patch.moved(motion), mark.color) }
+    }
+  }
+
+  strips
+}
+
+fn lay(edit strips: List<Strip>, patch: Patch, color: Color) {
+  count: StripCount = strips.size
+  var loops = Map<Int, List<List<Flat>>>()
+  for piece in seams.cut(chart(patch, count), count) {
+    loops.get_or_insert(piece.strip, []).push(flatten(piece.outline, count))
+  }
+
+  for strip, its_loops in loops { strips[strip].blots.push(Blot { color, loops: its_loops }) }
+}
+
+// The line to cut along.
+pub fn border(count: StripCount) -> List<Flat> {
+  corners = [
+    (0, north_pole),
+    (0, -north_pole),
+    (strip_width, -north_pole),
+    (strip_width, north_pole),
+  ]
+  flatten(corners.map(((east, north)) => Knot { east, north }), count)
+}
+
+// A patch's outline by longitude and latitude.
+fn chart(patch: Patch, count: StripCount) -> List<Knot> {
+  first = knot_at(patch.outline[0], 0, count)
+  var knots: List<Knot> = [first]
+  for i in 1..patch.outline.size {
+    chart_step(edit knots, patch.outline[i - 1], patch.outline[i], count)
+  }
+
+  // An outline that goes round a pole ends a whole turn from where it began. It's closed by way of
+  // that pole, which is the tip of every strip.
+  last_east = knots[knots.size - 1].east
+  if last_east != first.east {
+    north = if patch.center.y > 0.0 { north_pole } else { -north_pole }
+    knots.extend([Knot { east: last_east, north }, Knot { east: first.east, north }, first])
+  }
+
+  knots
+}
+
+// A straight step bends on the chart, and sharply so near a pole. So it's halved until it spans
+// under a hundredth of a turn, or is too short to see.
+fn chart_step(edit knots: List<Knot>, from: Point, to: Point, count: StripCount) {
+  last_east = knots[knots.size - 1].east
+  knot = knot_at(to, last_east, count)
+  if (knot.east - last_east).abs() * 100 > count * strip_width and (to - from).length() > 1e-4 {
+    middle = sphere.halfway(from, to)
+    chart_step(edit knots, from, middle, count)
+    chart_step(edit knots, middle, to, count)
+  } else {
+    knots.push(knot)
+  }
+}
+
+// The chart repeats with each turn round the ball, and this picks the turn that's nearest `near`.
+fn knot_at(point: Point, near: Int, count: StripCount) -> Knot {
+  turn = count * strip_width
+  east = rounded((point.x.atan2(point.z) / tau + 0.5) * F64(turn))
+  latitude = point.y.clamp(-1.0, 1.0).asin()
+  Knot {
+    east: east + (near - east + turn / 2).floor_div(turn) * turn,
+    north: rounded(latitude / (pi / 2.0) * F64(north_pole)),
+  }
+}
+
+fn rounded(number: F64) -> Int {
+  number.round().to_int() else panic("an angle is always finite")
+}
+
+// Where a loop runs along a seam it has to curve as the strip's edge does, so it takes short steps.
+fn flatten(outline: [Knot], count: StripCount) -> List<Flat> {
+  var flat = List<Flat>()
+  for i, from in outline {
+    to = outline[(i + 1) % outline.size]
+    (east, north) = (to.east - from.east, to.north - from.north)
+    steps = 1 + north.abs() * 40 / north_pole
+    for step in 0..steps {
+      flat.push(
+        on_paper(
+          Knot { east: from.east + east * step / steps, north: from.north + north * step / steps },
+          count,
+        )
+      )
+    }
+  }
+
+  flat
+}
+
+fn on_paper(knot: Knot, count: StripCount) -> Flat {
+  latitude = F64(knot.north) / F64(north_pole) * pi / 2.0
+  width = tau / F64(count) * latitude.cos()
+  vec2((F64(knot.east) / F64(strip_width) - 0.5) * width, latitude)
+}
+
+// The two sides of a seam are level on the paper.
+pub proof fn edges_match(north: Int, count: StripCount) {
+  spec leaving = on_paper(Knot { east: strip_width, north }, count)
+  spec entering = on_paper(Knot { east: 0, north }, count)
+  claim identical(leaving.y, entering.y)
+}

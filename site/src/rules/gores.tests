@@ -1,0 +1,94 @@
+import extra/space { Mat3 }
+
+import ./mark
+import ./patch
+import ./patterns { Pattern }
+import ./places { Place, at, covers, surrounds_origin }
+
+fn strips_of(patches: [Patch], count: StripCount) -> List<Strip> {
+  unwrap([Mark { color: :gold, patches, copies: [Mat3.identity()] }], count)
+}
+
+// The color of the paper that would be glued at this latitude and longitude.
+fn glued_at(strips: [Strip], latitude: F64, longitude: F64) -> Color? {
+  degrees_each = 360.0 / F64(strips.size)
+  from_back = (longitude + 180.0).floor_mod(360.0)
+  strip = (from_back / degrees_each).floor()
+  y = latitude.to_radians()
+  x = (from_back - (strip + 0.5) * degrees_each).to_radians() * y.cos()
+  blot = try strips[strip.to_int_clamped()].blots.last_where(it => is_filled(it, vec2(x, y)))
+  blot.color
+}
+
+// The loops are joined into one by going out to each from the same spot, and back the same way.
+fn is_filled(blot: Blot, place: Flat) -> Bool {
+  joined = blot.loops.flat_map(it => it + [it[0], vec2(9.0, 9.0)])
+  surrounds_origin(joined.map(it => (it.x - place.x, it.y - place.y)))
+}
+
+test "the strips have ink just where the ball does" (
+  corners: [Place; 4],
+  count: StripCount,
+  has_filling: Bool,
+) {
+  line = corners.map(place => place.point())
+  patches: List<Patch> = if has_filling { [patch.inside(line)] } else { patch.ribbon(line, 0.2) }
+  strips = strips_of(patches, count)
+  for latitude in [-89.0, -80.0, -45.0, 1.0, 50.0, 85.0, 89.5] {
+    for longitude in [-179.9, -89.9, -0.1, 31.0, 100.3, 179.9] {
+      point = at(latitude, longitude)
+      if (glued_at(strips, latitude, longitude) is not none) != covers(patches, point) {
+        // On a ball of 80 mm, this is a twentieth of a millimeter.
+        expect patches.any(it => is_near_outline(it, point, 0.00125))
+      }
+    }
+  }
+}
+
+fn is_near_outline(patch: Patch, point: Point, slack: F64) -> Bool {
+  for i in 1..patch.outline.size {
+    if sphere.stray(point, patch.outline[i - 1], patch.outline[i]) <= slack { return true }
+  }
+
+  false
+}
+
+test "a disc on a pole colors the tip of every strip, and a ring leaves the tips bare" {
+  pole = each(1.0, -1.0)
+  circle = patch.circle(sphere.top * pole, 20.0.to_radians())
+  (disc, ring) = (strips_of([patch.inside(circle)], 12), strips_of(patch.ribbon(circle, 0.02), 12))
+  for degrees in 7..360 by 30 {
+    longitude = F64(degrees)
+    expect [89.0, 70.2, 69.0, -89.0].map(it => glued_at(disc, it * pole, longitude) == :gold)
+      == [true, true, false, false]
+    expect [89.0, 70.2, 69.0, -89.0].map(it => glued_at(ring, it * pole, longitude) == :gold)
+      == [false, true, false, false]
+  }
+}
+
+test "a wide line beside a seam spills onto the next strip" {
+  strips = strips_of(patch.ribbon([at(-20.0, 29.0), at(20.0, 29.0)], 4.0.to_radians()), 12)
+  expect glued_at(strips, 0.0, 30.8) == :gold and glued_at(strips, 0.0, 31.2) is none
+}
+
+test "every pattern has the same colors on both sides of every seam" {
+  strips = unwrap(mark.all_of(each(Pattern.all).design()), 8)
+  for seam in 0..360 by 45 {
+    for degrees in -88..88 by 7 {
+      (latitude, longitude) = (F64(degrees) + 0.3, F64(seam))
+      leaving = glued_at(strips, latitude, longitude - 0.01)
+
+      // The two probes are a little apart, so the edge of a slanting line can pass between them.
+      expect [-0.02, 0.02].any(
+        rise => glued_at(strips, latitude + rise, longitude + 0.01) == leaving
+      )
+    }
+  }
+}
+
+test "the strips add up to the ball's area" (count: StripCount) {
+  edge = border(count)
+  var area = 0.0
+  for i, corner in edge { area += corner.cross(edge[(i + 1) % edge.size]) / 2.0 }
+  expect (area * F64(count)).is_near(4.0 * pi, 0.005)
+}
