@@ -6,6 +6,7 @@
   --font-heading: "Iowan Old Style", "Palatino Linotype", Palatino, Georgia, serif;
   --gold: #f2c14e;
   --night: #100e1c;
+  --glow: radial-gradient(ellipse at 48% 42%, #3b2f52, #1f1932 48%, var(--night) 85%);
   --hairline: rgb(255 255 255 / 0.1);
   --glass: rgb(255 255 255 / 0.05);
 }
@@ -23,12 +24,16 @@
   display: flex;
   align-items: center;
   gap: 0.5rem 2rem;
-  padding: 0.5rem 1.25rem;
+  padding: 0 1.25rem;
   border-bottom: 1px solid var(--hairline);
 }
 
 h1 { margin: 0; font-size: 1.3rem; font-weight: 500; white-space: nowrap }
 h1 em { color: var(--gold) }
+
+[role=tablist] { align-self: stretch; border: 0; box-shadow: none }
+[role=tab] { height: auto; min-height: 3.2rem; font-size: 0.95rem }
+[role=tabpanel] { margin: 0; padding: 0 }
 
 .bench { display: grid; grid-template: minmax(0, 1fr) / minmax(0, 1fr) 21.5rem; height: 100% }
 
@@ -38,7 +43,7 @@ h1 em { color: var(--gold) }
   position: relative;
   display: flex;
   flex-direction: column;
-  background: radial-gradient(ellipse at 48% 42%, #3b2f52, #1f1932 48%, var(--night) 85%);
+  background: var(--glow);
 }
 
 .stage { position: relative; flex: 1; min-height: 0; touch-action: none; user-select: none; cursor: crosshair }
@@ -64,6 +69,7 @@ h1 em { color: var(--gold) }
 }
 
 .tools { left: 1rem }
+.looks { right: 1rem }
 .toolbar hr { margin: 3px 6px; border: 0; border-top: 1px solid var(--hairline) }
 
 .toolbar button {
@@ -137,3 +143,40 @@ h1 em { color: var(--gold) }
 .swatches input::before { content: none }
 .swatches input:checked { box-shadow: 0 0 0 2px var(--night), 0 0 0 4px var(--foreground) }
 .swatches input:focus-visible { outline-offset: 5px }
+
+/* The strips */
+
+.cutting-table { overflow-y: auto; background: var(--glow) }
+.sheets { display: flex; flex-wrap: wrap; justify-content: center; gap: 1.5rem; padding: 1.5rem }
+.paper { flex: 0 1 24rem; min-width: 0; padding: 1.2rem; background: white; box-shadow: 0 0.5rem 2rem rgb(0 0 0 / 0.5) }
+.paper.sideways { flex-basis: 42rem }
+.paper .preview { display: block; width: 100% }
+.paper .printout { display: none }
+
+.panel form { display: grid; gap: 1.15rem }
+.panel p { margin: 0 }
+.panel form > button { width: 100%; height: 2.6rem }
+.panel .segmented { display: flex; width: 100% }
+.panel .segmented button { flex: 1 }
+.setting [type=number] { width: 6rem }
+
+.steps { display: grid; gap: 0.6rem; margin: 0; padding-inline-start: 1.3rem; color: var(--muted-foreground) }
+.steps b { color: var(--foreground) }
+.steps ::marker { color: var(--gold) }
+
+/* On paper there are only the sheets, at their true size. Every page is upright, since not all
+   browsers will turn one, so a sideways sheet is turned to fit. */
+
+@page { size: portrait; margin: 10mm }
+
+@media print {
+  .studio, .bench, .cutting-table, .sheets { display: block; height: auto; padding: 0; overflow: visible; background: none }
+  .studio > header, .panel, .paper .preview { display: none }
+  html, body { background: none }
+
+  .paper { position: relative; width: var(--width); height: var(--height); margin: auto; padding: 0; box-shadow: none; contain: strict }
+  .paper + .paper { break-before: page }
+  .paper .printout { display: block; position: absolute; width: var(--width); max-width: none; height: var(--height) }
+  .paper.sideways { width: var(--height); height: var(--width) }
+  .paper.sideways .printout { transform: translateX(var(--height)) rotate(90deg); transform-origin: 0 0 }
+}

@@ -77,8 +77,8 @@ pub view Stage() {
   </div>
 }
 
-fn pen_for(layer: HTMLCanvasElement?) -> Pen? {
-  pen = try canvas.cleared(try layer, viewpoint.camera.stage, canvas.screen_density())
+fn pen_for(layer: HTMLCanvasElement) -> Pen? {
+  pen = try canvas.cleared(layer, viewpoint.camera.stage, canvas.screen_density())
   ball.aim(pen, viewpoint.camera)
   pen
 }

@@ -1,0 +1,78 @@
+import test_tabs { BrowserTab, TestColor, css, role }
+
+import ./driving { color_named, drag, open_still }
+
+with test_tabs
+
+const pixels_per_millimeter = 96.0 / 25.4
+
+// The color of a sideways sheet's preview, at so many millimeters from its top left corner.
+fn sheet_at(tab: BrowserTab, x: F64, y: F64, sheet: Int = 1) -> TestColor {
+  preview = css(".paper:nth-child({sheet}) .preview")
+  scale = tab.bounding_box(preview).width / 256.0
+  tab.color_at(preview, x * scale, y * scale)
+}
+
+// The dot is at 39.9 degrees north and 15.1 east, which is in the middle of the seventh strip. The
+// front of the ball is printed at (128, 91), and a degree is 0.698 mm.
+test "a dot is printed where it was drawn, and not in mirror image" {
+  tab = open_still()
+  for name in ["Clear", "Tetrahedron", "Mirrors"] { tab.click(name) }
+  drag(tab, [(0.2, 0.394)])
+  tab.click("Unwrap & print")
+  expect color_named(sheet_at(tab, 138.5, 63.1)) == :rose
+  expect color_named(sheet_at(tab, 117.5, 63.1)) == :midnight
+  expect color_named(sheet_at(tab, 138.5, 118.9)) == :midnight
+}
+
+test "the strips for a ball of 60 mm are 188.5 mm across and 94.2 mm long" {
+  tab = open_still()
+  tab.click("Unwrap & print")
+  tab.type("Diameter in mm", "60")
+  tab.click("8")
+  expect tab.is_visible("188 mm around")
+  expect [33.0, 34.5, 221.5, 223.0].map(x => sheet_at(tab, x, 91.0).a > 0)
+    == [false, true, true, false]
+  expect [43.0, 45.0, 137.0, 139.0].map(y => sheet_at(tab, 139.8, y).a > 0)
+    == [false, true, true, false]
+
+  // The ruler runs from 205 to 255.
+  expect [204.5, 205.5, 254.5, 255.5].map(x => sheet_at(tab, x, 185.0).a > 0)
+    == [false, true, true, false]
+}
+
+// The second sheet has strips 10 to 12. The last is centered on 165 degrees east, so the star at
+// 144 east and 26.6 north is on the middle one, 7 mm right of its center and 23.2 mm up.
+test "a larger ball goes on to a second sheet, and its size is remembered" {
+  tab = open_still()
+  tab.click("Unwrap & print")
+  tab.type("Diameter in mm", "100")
+  tab.reload()
+  tab.click("Unwrap & print")
+  expect tab.is_enabled("Print 2 sheets")
+  expect tab.is_visible(role(:img, "Strips 1 to 9 of 12, for a ball 100 mm across"))
+  expect tab.is_visible(role(:img, "Strips 10 to 12 of 12, for a ball 100 mm across"))
+  expect color_named(sheet_at(tab, 135.0, 67.8, sheet: 2)) == :snow
+}
+
+test "a size that can't be printed is refused" {
+  tab = open_still()
+  tab.click("Unwrap & print")
+  for typed in ["", "29", "151", "80.5"] {
+    tab.type("Diameter in mm", typed)
+    expect tab.is_disabled("Print 1 sheet")
+      and tab.is_visible("Enter a whole number from 30 to 150.")
+  }
+
+  tab.type("Diameter in mm", "30")
+  expect tab.is_enabled("Print 1 sheet")
+}
+
+test "printing from the drawing gives only the strips, at their true size" {
+  tab = open_still()
+  tab.set_printing(true)
+  box = tab.bounding_box(css(".printout"))
+  expect (box.width / pixels_per_millimeter).is_near(188.0, 0.1)
+  expect (box.height / pixels_per_millimeter).is_near(256.0, 0.1)
+  expect not tab.is_visible(css("h1")) and not tab.is_visible(css(".panel"))
+}

@@ -1,0 +1,114 @@
+// The sheets of strips, and the choices and steps for putting them on a real ball.
+import browser
+import icons { Icon }
+import vectors { vec2 }
+
+import ../paint/canvas
+import ../paint/sheet { caption, whole }
+import ../rules/gores { StripCount }
+import ../rules/sheets { Diameter, Sheet }
+import ../state/printing
+import ../state/work
+
+const strip_counts: List<StripCount> = [8, 12, 16, 24]
+
+// A printout has 300 dots to the inch, which would look ragged if it were shrunk for the screen.
+table Medium | dots_per_millimeter: F64 {
+  preview    | 5.0
+  printout   | 11.81
+}
+
+pub view Sheets() {
+  live size = printing.plan.sheet_size()
+
+  <div class="sheets" style.--width="{@size.0}mm" style.--height="{@size.1}mm">
+    for sheet in printing.plan.sheets() {
+      <div class="paper" class.sideways={@size.0 > @size.1}>
+        for medium in Medium.all { <Picture sheet={sheet} medium={medium}/> }
+      </div>
+    }
+  </div>
+}
+
+view Picture(sheet: Sheet, medium: Medium) {
+  var surface: HTMLCanvasElement? = none
+
+  task paint {
+    run while @surface is not none
+    restart on sheet, printing.plan, work.design
+
+    (width, height) = printing.plan.sheet_size()
+    element = @surface else return
+    pen = canvas.cleared(element, vec2(F64(width), F64(height)), medium.dots_per_millimeter)
+      else return
+    whole(pen, printing.plan, sheet, printing.strips, work.design.paper)
+  }
+
+  <canvas
+    class={medium.name}
+    role="img"
+    aria-label={caption(printing.plan, sheet)}
+    on.mount={@surface = element}
+  ></canvas>
+}
+
+pub view PrintPanel() {
+  var typed: Diameter? = printing.plan.diameter
+  live plan = printing.plan
+
+  task save_typed {
+    restart on @typed
+
+    if @typed is some(diameter) and diameter != @plan.diameter { printing.set_diameter(diameter) }
+  }
+
+  // Another tab can change the diameter too.
+  task show_saved {
+    restart on @plan.diameter
+
+    @typed = @plan.diameter
+  }
+
+  <aside class="panel">
+    <form on.submit={Window.print()}>
+      <fieldset>
+        <legend>"Your ball " <span>"{@plan.circumference().to_fixed(0)} mm around"</span></legend>
+        <label class="setting">
+          "Diameter in mm"
+          <input type="number" min="30" max="150" value={edit @typed}/>
+        </label>
+        if @typed is none {
+          <p class="danger" role="alert">"Enter a whole number from 30 to 150."</p>
+        }
+      </fieldset>
+      <fieldset>
+        <legend>"Strips " <span>"More of them lie flatter"</span></legend>
+        <div class="segmented">
+          for count in strip_counts {
+            <button
+              type="button"
+              aria-pressed={count == @plan.strip_count}
+              on.click={printing.set_strip_count(count)}
+            >
+              "{count}"
+            </button>
+          }
+        </div>
+      </fieldset>
+      <button class="primary" disabled={@typed is none}>
+        <Icon name={icons.printer}/>"Print {@plan.sheets().size.with_noun("sheet", "sheets")}"
+      </button>
+    </form>
+    <Steps/>
+  </aside>
+}
+
+view Steps() {
+  <ol class="steps">
+    <li><b>"Print"</b>" at 100% on thin A4 or Letter paper, and check the ruler on the sheet."</li>
+    <li><b>"Cut"</b>" round the strips. Leave them joined where they touch."</li>
+    <li><b>"Wrap"</b>" them round the ball’s middle in number order, and glue them there."</li>
+    <li><b>"Smooth"</b>" each point toward its pole, matching the lines across the seams."</li>
+    <li><b>"Hang"</b>" it from where the upper points meet."</li>
+  </ol>
+}
