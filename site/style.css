@@ -147,6 +147,9 @@ h1 em { color: var(--gold) }
 /* The strips */
 
 .cutting-table { overflow-y: auto; background: var(--glow) }
+.unwrapping { padding-top: 1rem }
+#unwrapping { display: block; width: 100%; height: min(55dvh, 70vw) }
+.unwrapping .setting { max-width: 22rem; margin: 0.25rem auto 0; padding-inline: 1rem }
 .sheets { display: flex; flex-wrap: wrap; justify-content: center; gap: 1.5rem; padding: 1.5rem }
 .paper { flex: 0 1 24rem; min-width: 0; padding: 1.2rem; background: white; box-shadow: 0 0.5rem 2rem rgb(0 0 0 / 0.5) }
 .paper.sideways { flex-basis: 42rem }
@@ -171,7 +174,7 @@ h1 em { color: var(--gold) }
 
 @media print {
   .studio, .bench, .cutting-table, .sheets { display: block; height: auto; padding: 0; overflow: visible; background: none }
-  .studio > header, .panel, .paper .preview { display: none }
+  .studio > header, .panel, .unwrapping, .paper .preview { display: none }
   html, body { background: none }
 
   .paper { position: relative; width: var(--width); height: var(--height); margin: auto; padding: 0; box-shadow: none; contain: strict }

@@ -8,6 +8,7 @@ import ./state/hand
 import ./views/panel { Panel }
 import ./views/print { PrintPanel, Sheets }
 import ./views/scene { Scene }
+import ./views/unwrapping { Unwrapping }
 
 table Step | label: Str {
   draw     | "Draw"
@@ -58,7 +59,7 @@ view Page() {
             <Panel/>
           }
           :print => {
-            <section class="cutting-table"><Sheets/></section>
+            <section class="cutting-table"><Unwrapping/><Sheets/></section>
             <PrintPanel/>
           }
         }

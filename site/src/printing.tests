@@ -1,4 +1,4 @@
-import test_tabs { BrowserTab, TestColor, css, role }
+import test_tabs { BrowserTab, TestColor, css, open_tab, role, wait }
 
 import ./driving { color_named, drag, open_still }
 
@@ -75,4 +75,20 @@ test "printing from the drawing gives only the strips, at their true size" {
   expect (box.width / pixels_per_millimeter).is_near(188.0, 0.1)
   expect (box.height / pixels_per_millimeter).is_near(256.0, 0.1)
   expect not tab.is_visible(css("h1")) and not tab.is_visible(css(".panel"))
+}
+
+test "the ball opens out by itself, and the slider wraps it up again" {
+  tab = open_tab("/")
+  tab.set_frame_rate(10)
+  tab.click("Unwrap & print")
+  picture = css("#unwrapping")
+  box = tab.bounding_box(picture)
+  expect tab.color_at(picture, box.width * 0.2, box.height / 2.0).a == 0
+  wait(3s)
+  expect tab.value("Unwrap") == "1"
+    and tab.color_at(picture, box.width * 0.2, box.height / 2.0).a > 0
+  tab.type("Unwrap", "0")
+  wait(1s)
+  expect tab.color_at(picture, box.width * 0.2, box.height / 2.0).a == 0
+  expect tab.color_at(picture, box.width * 0.55, box.height / 2.0).a == 255
 }

@@ -1,6 +1,6 @@
 // Gets a canvas ready to be painted from scratch.
 import browser
-import vectors { Vec2 }
+import vectors { Vec2, vec2 }
 
 pub type Pen = CanvasRenderingContext2D
 
@@ -21,3 +21,7 @@ pub fn cleared(canvas: HTMLCanvasElement, size: Vec2<F64>, density: F64) -> Pen?
 
 // A phone's third pixel would more than double the work, and hardly shows.
 pub fn screen_density() -> F64 { min(window.device_pixel_ratio, 2.0) }
+
+pub fn size_of(element: HTMLElement) -> Vec2<F64> {
+  vec2(F64(max(element.client_width, 1)), F64(max(element.client_height, 1)))
+}

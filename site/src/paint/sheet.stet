@@ -23,7 +23,7 @@ pub fn whole(pen: Pen, plan: Plan, sheet: Sheet, strips: [Strip], paper: Color) 
       pen,
       middle_of(i, plan, sheet),
       plan,
-      () => strip(pen, strips[i], plan.strip_count, paper),
+      () => strip(pen, strips[i], plan.strip_count, paper.hex),
     )
   }
 
@@ -60,8 +60,8 @@ pub fn caption(plan: Plan, sheet: Sheet) -> Text {
 }
 
 // The pen measures from the strip's middle, in radii of the ball, with y going up.
-pub fn strip(pen: Pen, inked: Strip, count: StripCount, paper: Color) {
-  pen.fill_style = paper.hex
+pub fn strip(pen: Pen, inked: Strip, count: StripCount, background: Str) {
+  pen.fill_style = background
   trace_loops(pen, [gores.border(count)])
   pen.fill()
   for blot in inked.blots {

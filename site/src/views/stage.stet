@@ -1,7 +1,6 @@
 // The ball that's drawn on. It's two canvases, so that the finished ink needn't be painted again
 // while the pointer moves over it.
 import browser
-import vectors { vec2 }
 import extra/gestures
 
 import ../paint/ball
@@ -59,7 +58,7 @@ pub view Stage() {
     tabindex="0"
     role="img"
     aria-label="The ball"
-    on.mount={watch_size(element)}
+    on.mount={ResizeObserver(_ => viewpoint.resize(canvas.size_of(element))).observe(element)}
     on.pointerdown={hand.press(event)}
     on.pointermove={hand.move(event)}
     on.pointerup={hand.lift(event)}
@@ -81,9 +80,4 @@ fn pen_for(layer: HTMLCanvasElement) -> Pen? {
   pen = try canvas.cleared(layer, viewpoint.camera.stage, canvas.screen_density())
   ball.aim(pen, viewpoint.camera)
   pen
-}
-
-fn watch_size(stage: HTMLElement) {
-  ResizeObserver(_ => viewpoint.resize(vec2(F64(stage.client_width), F64(stage.client_height))))
-    .observe(stage)
 }
