@@ -35,6 +35,14 @@ h1 em { color: var(--gold) }
 [role=tab] { height: auto; min-height: 3.2rem; font-size: 0.95rem }
 [role=tabpanel] { margin: 0; padding: 0 }
 
+.extras { display: flex; margin-inline-start: auto }
+
+.help { width: min(46rem, 100vw - 2rem); max-width: none }
+.help h2 { margin: 0 }
+.help-columns { display: flex; flex-wrap: wrap; align-items: start; gap: 1.5rem 2.5rem }
+.help-columns > .steps { flex: 2 1 18rem; gap: 0.9rem }
+.help-columns > .shortcuts { flex: 1 1 14rem; margin: 0 }
+
 .bench { display: grid; grid-template: minmax(0, 1fr) / minmax(0, 1fr) 21.5rem; height: 100% }
 
 /* The scene */
@@ -174,7 +182,7 @@ h1 em { color: var(--gold) }
 
 @media print {
   .studio, .bench, .cutting-table, .sheets { display: block; height: auto; padding: 0; overflow: visible; background: none }
-  .studio > header, .panel, .unwrapping, .paper .preview { display: none }
+  .studio > header, .panel, .toasts, .unwrapping, .paper .preview { display: none }
   html, body { background: none }
 
   .paper { position: relative; width: var(--width); height: var(--height); margin: auto; padding: 0; box-shadow: none; contain: strict }

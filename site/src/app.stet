@@ -1,10 +1,13 @@
 // A kaleidoscope on a ball, which unwraps into paper strips.
 import widgets/shortcuts
 import widgets/tabs
+import widgets/toasts
 import widgets/tooltips
 
 import ./state/commands
 import ./state/hand
+import ./views/files { FileButtons }
+import ./views/help { HelpButton }
 import ./views/panel { Panel }
 import ./views/print { PrintPanel, Sheets }
 import ./views/scene { Scene }
@@ -50,6 +53,7 @@ view Page() {
       >
         view label(it) { {it.label} }
       </tabs.Tabs>
+      <div class="extras"><FileButtons/><HelpButton/></div>
     </header>
     <main>
       <tabs.Panel id="steps" class="bench">
@@ -65,6 +69,7 @@ view Page() {
         }
       </tabs.Panel>
     </main>
+    <toasts.ToastList/>
     <tooltips.Tooltips/>
   </div>
 }

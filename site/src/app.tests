@@ -1,5 +1,7 @@
 import test_tabs { css, open_tab, wait }
 
+import ./driving { open_still }
+
 with test_tabs
 
 test "the page opens on a decorated ball, which is turning" {
@@ -13,4 +15,13 @@ test "the page opens on a decorated ball, which is turning" {
   }
 
   expect seen.size > 1
+}
+
+test "Help lists the keys, which do nothing while it's open" {
+  tab = open_still()
+  tab.click("Help")
+  expect tab.has_text(css(".shortcuts"), "Erase")
+  tab.press("e")
+  tab.click("Close")
+  expect tab.attribute("Pen", "aria-pressed") == "true"
 }

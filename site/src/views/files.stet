@@ -1,0 +1,42 @@
+// The browser keeps only one ball, so others are saved as files.
+import browser
+import icons { Icon }
+import json
+import uploads
+import widgets/toasts
+
+import ../rules/design { Design }
+import ../state/work
+
+pub view FileButtons() {
+  <uploads.FileButton
+    class="ghost"
+    aria-label="Open"
+    accept=".json"
+    multiple={false}
+    on.files={for file in value { open(file) }}
+  >
+    <Icon name={icons.folder_open}/>
+    <span class="wide-only">"Open"</span>
+  </uploads.FileButton>
+  <button
+    class="ghost"
+    aria-label="Save"
+    on.click={Files.download(File([json.encode(work.design)], "ornament.json"))}
+  >
+    <Icon name={icons.download}/>
+    <span class="wide-only">"Save"</span>
+  </button>
+}
+
+action open(file: File) {
+  restart if running
+
+  text = await Files.read_text(file)
+  if text is some(written) and json.try_decode<Design>(written) is some(opened) {
+    work.change_to(opened)
+    toasts.show("Opened {Files.name(file)}.")
+  } else {
+    toasts.show("{Files.name(file)} isn’t a ball that this page saved.", kind: :error)
+  }
+}
