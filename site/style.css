@@ -37,7 +37,7 @@ h1 em { color: var(--gold) }
 
 .extras { display: flex; margin-inline-start: auto }
 
-.help { width: min(46rem, 100vw - 2rem); max-width: none }
+.help { width: min(46rem, 100vw - 2rem); max-width: none; background: #1f1932 }
 .help h2 { margin: 0 }
 .help-columns { display: flex; flex-wrap: wrap; align-items: start; gap: 1.5rem 2.5rem }
 .help-columns > .steps { flex: 2 1 18rem; gap: 0.9rem }
@@ -60,7 +60,7 @@ h1 em { color: var(--gold) }
 .stage:focus-visible { outline: 1px solid rgb(242 193 78 / 0.5); outline-offset: -1px }
 .stage canvas { position: absolute; inset: 0; width: 100%; height: 100% }
 
-.scene footer { display: flex; justify-content: space-between; gap: 1rem; padding: 0.5rem 1.25rem 0.9rem }
+.scene footer { display: flex; align-items: center; justify-content: space-between; gap: 1rem; min-height: 3.2rem; padding: 0.3rem 1.25rem }
 .scene footer p { margin: 0 }
 .tally { flex: 0 0 12rem; color: var(--gold); font-variant-numeric: tabular-nums; text-align: end }
 
@@ -174,6 +174,35 @@ h1 em { color: var(--gold) }
 .steps { display: grid; gap: 0.6rem; margin: 0; padding-inline-start: 1.3rem; color: var(--muted-foreground) }
 .steps b { color: var(--foreground) }
 .steps ::marker { color: var(--gold) }
+
+/* In a low window, the tools make two columns. */
+
+@media screen and (height < 580px) and (width > 820px) {
+  .tools { display: grid; grid-template-columns: auto auto }
+  .tools hr { border: 0 }
+  .toolbar button { height: 2.6rem }
+}
+
+/* On a phone, the tools and the panel go under the ball. */
+
+@media screen and (width <= 820px) {
+  .studio, .bench { display: block; height: auto }
+  .studio { min-height: 100dvh }
+  .studio > header { flex-wrap: wrap; gap: 0 1rem; padding: 0.6rem 0.5rem 0 1rem }
+  h1 { flex-basis: 100% }
+  [role=tab] { min-height: 2.6rem }
+
+  .stage { flex: none; height: min(104vw, 75svh) }
+  .toolbar { position: static; flex-direction: row; gap: 0; margin: 0.35rem 0.5rem 0 }
+  .toolbar button { flex: 1; width: auto; min-width: 0; height: 3rem }
+  .toolbar hr { display: none }
+  .looks button { grid-auto-flow: column; align-items: center; gap: 0.3rem; height: 2.4rem }
+  .scene footer { flex-direction: column-reverse; gap: 0.15rem; padding-block: 0.7rem; text-align: center }
+  .tally { flex: none; text-align: center }
+
+  .panel { border-top: 1px solid var(--hairline); border-inline-start: 0 }
+  .swatches input { height: 2.4rem }
+}
 
 /* On paper there are only the sheets, at their true size. Every page is upright, since not all
    browsers will turn one, so a sideways sheet is turned to fit. */

@@ -25,3 +25,26 @@ test "Help lists the keys, which do nothing while it's open" {
   tab.click("Close")
   expect tab.attribute("Pen", "aria-pressed") == "true"
 }
+
+test "both steps fit a phone" {
+  tab = open_still()
+  tab.resize(340, 700)
+  expect not tab.overflows_horizontally(css("html"))
+  tab.click("Unwrap & print")
+  expect not tab.overflows_horizontally(css("html"))
+}
+
+test "the tools, the view's buttons and the hint keep clear of each other" {
+  tab = open_still()
+  for (width, height) in [(1280, 800), (844, 390), (390, 844)] {
+    tab.resize(width, height)
+    tools = tab.bounding_box(css(".tools"))
+    expect not tools.overlaps(tab.bounding_box(css(".looks")))
+    expect not tools.overlaps(tab.bounding_box(css(".hint")))
+  }
+}
+
+test "the page stands up to random use" {
+  set_time_limit(2m)
+  open_still().run_random_steps(40)
+}

@@ -43,6 +43,7 @@ pub fn Stock.paint(self, pen: Pen, size: Vec2<F64>, progress: F64) {
   var extent = vec2(1.0, 1.0)
   for slat in placed { extent = extent.max(slat.foot.xy().abs()) }
   scale = min(size.x / (extent.x + 0.5), size.y / (extent.y + 0.12)) / 2.0
+  pen.image_smoothing_quality = :medium
   pen.transform(scale, 0, 0, -scale, size.x / 2.0, size.y / 2.0)
   for slat in placed { @paint_slat(pen, slat) }
 }
