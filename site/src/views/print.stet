@@ -12,10 +12,12 @@ import ../state/work
 
 const strip_counts: List<StripCount> = [8, 12, 16, 24]
 
-// A printout has 300 dots to the inch, which would look ragged if it were shrunk for the screen.
+// A printout has about 300 dots to the inch, which would look ragged if shrunk for the screen.
+// Chromium rounds a printed canvas's scale down to a 64th, which at exactly 300 would make the
+// strips 2% too small. So each dot is a hair over 20/64 of a CSS pixel.
 table Medium | dots_per_millimeter: F64 {
   preview    | 5.0
-  printout   | 11.81
+  printout   | 12.09
 }
 
 pub view Sheets() {
