@@ -37,8 +37,15 @@ spec fn are_all_apart(anchors: [Point], motions: [Motion]) -> Bool {
 
 // Whether two motions put a mark in the same place. A line is the same from either end.
 fn coincide(anchors: [Point], a: Motion, b: Motion) -> Bool {
+  claim result
+    == (match_forward(anchors, a, b, anchors.size) or match_backward(anchors, a, b, anchors.size))
+
   var is_forward = true, is_backward = true
   for i, anchor in anchors {
+    invariant is_forward == match_forward(anchors, a, b, i)
+    invariant is_backward == match_backward(anchors, a, b, i)
+    invariant is_forward or is_backward
+
     image = a.apply(anchor)
     is_forward = is_forward and sphere.is_same(image, b.apply(anchor))
     is_backward = is_backward and sphere.is_same(image, b.apply(anchors[anchors.size - 1 - i]))
@@ -46,4 +53,18 @@ fn coincide(anchors: [Point], a: Motion, b: Motion) -> Bool {
   }
 
   true
+}
+
+spec fn match_forward(anchors: [Point], a: Motion, b: Motion, count: Int) -> Bool {
+  require count <= anchors.size
+
+  every i in 0..count { sphere.is_same(a.apply(anchors[i]), b.apply(anchors[i])) }
+}
+
+spec fn match_backward(anchors: [Point], a: Motion, b: Motion, count: Int) -> Bool {
+  require count <= anchors.size
+
+  every i in 0..count {
+    sphere.is_same(a.apply(anchors[i]), b.apply(anchors[anchors.size - 1 - i]))
+  }
 }

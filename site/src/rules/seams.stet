@@ -33,11 +33,35 @@ pub fn cut(outline: [Knot], strip_count: Int) -> List<Piece> {
     every knot in piece.outline { 0 <= knot.east <= strip_width }
   }
 
+  // No point of the outline is lost, or put on the wrong strip.
+  claim every knot in outline {
+    any piece in result { is_in(knot, piece, strip_count) }
+  }
+
   knots = with_crossings(outline)
   (first, last) = strips_touched(knots)
-  List.filled_by(last - first + 1, i => {
+  pieces = List.filled_by(last - first + 1, i => {
     Piece { strip: (first + i).floor_mod(strip_count), outline: part_on(knots, first + i) }
   })
+
+  // This tells the prover which piece each point is in.
+  prove every knot in outline {
+    is_in(knot, pieces[knot.east.floor_div(strip_width) - first], strip_count)
+  }
+
+  pieces
+}
+
+spec fn is_in(knot: Knot, piece: Piece, strip_count: Int) -> Bool {
+  strip_count > 0
+    and piece.strip == knot.east.floor_div(strip_width).floor_mod(strip_count)
+    and holds(piece.outline, knot)
+}
+
+spec fn holds(part: [Knot], knot: Knot) -> Bool {
+  any kept in part {
+    kept.east == knot.east.floor_mod(strip_width) and kept.north == knot.north
+  }
 }
 
 spec fn heights_at(outline: [Knot], east: Int) -> [Int] {
@@ -69,6 +93,10 @@ fn part_on(knots: [Knot], strip: Int) -> List<Knot> {
       and any source in knots { source.east == knot.east + strip * strip_width }
   }
 
+  claim every knot in knots {
+    if knot.east.floor_div(strip_width) == strip { holds(result, knot) }
+  }
+
   var part = List<Knot>()
   for knot in knots {
     east = knot.east - strip * strip_width
@@ -81,7 +109,7 @@ fn part_on(knots: [Knot], strip: Int) -> List<Knot> {
 // The same outline, with a knot added wherever it crosses a seam.
 fn with_crossings(outline: [Knot]) -> List<Knot> {
   require not outline.is_empty()
-  claim result.size >= outline.size
+  claim every knot in outline { result.has(knot) }
   claim every i in 1..result.size { not jumps_seam(result[i - 1].east, result[i].east) }
 
   var knots: List<Knot> = [outline[0]]
