@@ -1,6 +1,6 @@
 import test_tabs { css, open_tab, wait }
 
-import ./driving { open_still }
+import ./driving { drag, open_still }
 
 with test_tabs
 
@@ -47,4 +47,13 @@ test "the tools, the view's buttons and the hint keep clear of each other" {
 test "the page stands up to random use" {
   set_time_limit(2m)
   open_still().run_random_steps(40)
+}
+
+test "a ball with a great deal on it doesn't start spinning by itself" {
+  set_time_limit(2m)
+  tab = open_still()
+  drag(tab, List.filled_by(30, i => (if i % 2 == 0 { -0.8 } else { 0.8 }, F64(i) * 0.01)))
+  tab.set_reduced_motion(false)
+  tab.reload()
+  expect tab.attribute("Spin", "aria-pressed") == "false"
 }

@@ -36,3 +36,9 @@ test "a pattern brings its own solid and color" {
   tab.click("Porcelain")
   expect tab.is_visible("Cube, 48 copies") and tab.is_checked("Snow ball")
 }
+
+test "the page warns of ink that won't show" {
+  tab = open_still()
+  tab.click("Midnight ink")
+  expect tab.has_text(css(".hint"), "the ball’s own color")
+}

@@ -22,6 +22,8 @@ pub fn Mark.new(stroke: Stroke, symmetry: Symmetry) -> Mark {
   }
 }
 
+pub fn Mark.point_count(self) -> Int { @copies.size * @patches.sum(it => it.outline.size) }
+
 // The position of the topmost mark that has a copy at this point.
 pub fn find_at(marks: [Mark], point: Point, slack: F64) -> Int? {
   marks.find_last_where(mark => {

@@ -2,12 +2,19 @@
 import extra/gestures
 
 import ../rules/camera { Camera, Pixel }
+import ./work
 
 // In radians a second.
 const spin_speed = 0.2
 
+// A ball with more points than this may spin jerkily, so it waits to be asked.
+const most_points_to_spin = 200_000
+
 pub var camera = Camera {}
+
 pub var is_spinning = not Window.matches_media("(prefers-reduced-motion: reduce)")
+  and work.marks.sum(mark => mark.point_count()) <= most_points_to_spin
+
 pub var shows_guides = true
 
 pub fn resize(stage: Pixel) { @camera.stage = stage }

@@ -28,7 +28,9 @@ pub view Scene() {
       <Button command={:zoom_out}><Icon name={icons.zoom_out}/></Button>
     </div>
     <footer>
-      <p class="hint">{hint(brush.tool, work.design.symmetry.has_mirrors)}</p>
+      <p class="hint">
+        {hint(brush.tool, work.design.symmetry.has_mirrors, brush.color == work.design.paper)}
+      </p>
       <Tally/>
     </footer>
   </section>
@@ -46,12 +48,13 @@ view Button(command: Command, children: view()) {
   </button>
 }
 
-table hint(tool: Tool, has_mirrors: Bool) -> Str {
-  :erase       | _     => "Click any copy of a stroke to erase them all."
-  :turn        | _     => "Drag to turn the ball. With any tool, you can also drag beside it."
-  :draw(:ring) | _     => "Drag out from the ring's center. Click for a dot."
-  :draw(_)     | true  => "Draw on the ball. Go from mirror to mirror, and the copies join up."
-  :draw(_)     | false => "Draw on the ball. The copies wheel round the small circles."
+table hint(tool: Tool, has_mirrors: Bool, ink_matches_ball: Bool) -> Str {
+  :erase       | _     | _    => "Click any copy of a stroke to erase them all."
+  :turn        | _     | _    => "Drag to turn the ball. With any tool, you can also drag beside it."
+  _            | _     | true => "This ink is the ball’s own color, so it shows only over other ink."
+  :draw(:ring) | _     | _    => "Drag out from the ring’s center. Click for a dot."
+  _            | true  | _    => "Draw on the ball. Go from mirror to mirror, and the copies join up."
+  _            | false | _    => "Draw on the ball. The copies wheel round the small circles."
 }
 
 view Tally() {
