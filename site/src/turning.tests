@@ -1,6 +1,6 @@
 import test_tabs { css }
 
-import ./driving { begin_drag, drag, ink_at, open_still, pixel_of, stage, tally }
+import ./driving { begin_drag, drag, ink_at, open_still, pixel_of, point, stage, tally }
 
 with test_tabs
 
@@ -70,6 +70,15 @@ test "a second finger or a phone call takes back a touch, and the next one draws
   expect tally(tab) == "8 strokes, 792 copies"
   tab.tap(stage)
   expect tally(tab).starts_with("9 strokes")
+}
+
+test "a mouse that moves while a finger is down doesn't join in" {
+  tab = open_still()
+  (x, y) = pixel_of(tab, (0.0, 0.35))
+  tab.finger_down(stage, x, y)
+  point(tab, (0.4, -0.3))
+  tab.finger_up()
+  expect tally(tab) == "9 strokes, 852 copies"
 }
 
 test "the guides can be put away" {

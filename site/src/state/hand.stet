@@ -18,6 +18,7 @@ const eraser_radius_in_pixels = 4.0
 
 var pointers = Pointers()
 var sketch: Sketch? = none
+var drawing_id = 0
 var pointer: Pixel? = none
 
 live reach: Reach = min(reach_in_pixels / viewpoint.camera.radius(), greatest_reach)
@@ -78,13 +79,18 @@ pub fn press(event: PointerEvent) {
   (pixel, camera) = (vec2(event.x, event.y), viewpoint.camera)
   if @pointers.count() > 1 or not is_plain(event) or not camera.is_on_ball(pixel) { return }
   if brush.tool is :draw(form) {
+    @drawing_id = event.id
     @sketch = Sketch(form, camera.point_at(pixel), 1.0 / camera.radius())
   }
 }
 
 fn is_plain(event: PointerEvent) -> Bool { event.button == 0 and not event.shift }
 
+// A mouse that's nudged while a finger is drawing has no say in the stroke.
+fn is_bystander(event: PointerEvent) -> Bool { @sketch is not none and event.id != @drawing_id }
+
 pub fn move(event: PointerEvent) {
+  if is_bystander(event) { return }
   pixel = vec2(event.x, event.y)
   @pointer = pixel
   motion = @pointers.move(event)
@@ -97,6 +103,7 @@ pub fn move(event: PointerEvent) {
 }
 
 pub fn lift(event: PointerEvent) {
+  if is_bystander(event) { return }
   was_click = @pointers.lift(event) and is_plain(event)
   @pointer = vec2(event.x, event.y)
   if @stroke is some(stroke) {
