@@ -1,6 +1,6 @@
-import test_tabs
+import test_tabs { BrowserTab, css }
 
-import ./driving { begin_drag, drag, ink_at, open_still, tally }
+import ./driving { begin_drag, drag, ink_at, open_still, pixel_of, point, tally }
 
 with test_tabs
 
@@ -64,4 +64,29 @@ test "a drag with the eraser only turns the ball" {
   tab.click("Erase")
   drag(tab, [(0.0, 0.35), (0.2, 0.35)])
   expect tally(tab) == "8 strokes, 792 copies"
+}
+
+// Whether something solid is shown over the finished ink.
+fn is_overlaid(tab: BrowserTab, place: (F64, F64)) -> Bool {
+  (x, y) = pixel_of(tab, place)
+  tab.color_at(css("#glaze"), x, y).a > 200
+}
+
+// The mirror that slants at 36 degrees through the first star is seen to pass (0.330, 0.583).
+test "a mirror lights up only while it would catch the end" {
+  tab = open_still()
+  probes = [(0.0, -0.3), (0.33, 0.583)]
+  point(tab, (0.06, 0.38))
+  expect probes.map(place => is_overlaid(tab, place)) == [false, false]
+  point(tab, (0.03, 0.38))
+  expect probes.map(place => is_overlaid(tab, place)) == [true, false]
+  point(tab, (0.13, 0.38))
+  expect probes.map(place => is_overlaid(tab, place)) == [false, true]
+}
+
+test "a stroke's copies show before it's let go" {
+  tab = open_still()
+  expect not is_overlaid(tab, (-0.07, 0.38))
+  begin_drag(tab, [(0.06, 0.35), (0.08, 0.41)])
+  expect is_overlaid(tab, (-0.07, 0.38))
 }
