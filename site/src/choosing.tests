@@ -42,3 +42,10 @@ test "the page warns of ink that won't show" {
   tab.click("Midnight ink")
   expect tab.has_text(css(".hint"), "the ball’s own color")
 }
+
+// The disc has a radius of 0.62, and its center is 0.6 from the rim and 0.59 from this place.
+test "a disc that goes over the ball's rim still shows its near part" {
+  tab = open_still()
+  tab.click("Porcelain")
+  expect ink_at(tab, (0.62, -0.1)) == :midnight
+}

@@ -37,10 +37,10 @@ test "the strips have ink just where the ball does" (
   for latitude in [-89.0, -80.0, -45.0, 1.0, 50.0, 85.0, 89.5] {
     for longitude in [-179.9, -89.9, -0.1, 31.0, 100.3, 179.9] {
       point = at(latitude, longitude)
-      if (glued_at(strips, latitude, longitude) is not none) != covers(patches, point) {
-        // On a ball of 80 mm, this is a twentieth of a millimeter.
-        expect patches.any(it => is_near_outline(it, point, 0.00125))
-      }
+      agrees = (glued_at(strips, latitude, longitude) is not none) == covers(patches, point)
+
+      // On a ball of 80 mm, this slack is a twentieth of a millimeter.
+      expect agrees or patches.any(it => is_near_outline(it, point, 0.00125))
     }
   }
 }
