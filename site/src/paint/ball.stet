@@ -5,7 +5,8 @@ import math { pi, tau }
 import ../rules/camera { Camera, near_side }
 import ../rules/design { Color }
 import ../rules/mark { Mark }
-import ../rules/sphere { Point }
+import ../rules/patch { Patch }
+import ../rules/sphere { Motion, Point }
 import ./canvas { Pen }
 
 // Has the pen measure from the ball's center, in radii, with y going up.
@@ -25,14 +26,21 @@ pub fn ink(pen: Pen, camera: Camera, mark: Mark) {
   for placing in mark.copies {
     motion = facing.times(placing)
     for patch in mark.patches {
-      (height, margin) = (motion.apply(patch.center).z, patch.spread.sin())
-      if height < -margin { continue }
-      outline = patch.outline.map(point => motion.apply(point))
+      if is_hidden(patch, motion) { continue }
       pen.begin_path()
-      if height > margin { follow(pen, outline) } else { follow(pen, near_side(outline)) }
+      trace_patch(pen, patch.moved(motion))
       pen.fill()
     }
   }
+
+  wedge = mark.wedge else return
+  pen.begin_path()
+  for placing in mark.copies {
+    motion = facing.times(placing)
+    if not is_hidden(wedge, motion) { trace_patch(pen, wedge.moved(motion)) }
+  }
+
+  pen.fill()
 }
 
 // Dims everything but one mark.
@@ -42,8 +50,19 @@ pub fn single_out(pen: Pen, camera: Camera, mark: Mark) {
   ink(pen, camera, mark)
 }
 
+fn is_hidden(patch: Patch, motion: Motion) -> Bool {
+  motion.apply(patch.center).z < -patch.spread.sin()
+}
+
+fn trace_patch(pen: Pen, seen: Patch) {
+  is_all_near = seen.center.z > seen.spread.sin()
+  if is_all_near { follow(pen, seen.outline) } else { follow(pen, near_side(seen.outline)) }
+}
+
 fn follow(pen: Pen, outline: [Point]) {
-  for point in outline { pen.line_to(point.x, point.y) }
+  start = outline.first() else return
+  pen.move_to(start.x, start.y)
+  for point in outline[1..] { pen.line_to(point.x, point.y) }
 }
 
 pub fn light(pen: Pen) {

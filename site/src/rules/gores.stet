@@ -14,8 +14,8 @@ pub type StripCount = Int where 6 <= it <= 24
 // A place on a strip, measured from its middle in radii of the ball, with y going up.
 pub type Flat = Vec2<F64>
 
-// The loops of one patch that fall on one strip. They have to be filled together, since one may
-// be a hole in another.
+// The loops that fall on one strip, of one patch or of all the copies of a wedge. They have to be
+// filled together, since one may be a hole in another, or share an edge with it.
 pub data Blot { color: Color, loops: List<List<Flat>> }
 
 // A strip's ink, from the bottom layer up.
@@ -27,17 +27,21 @@ pub fn unwrap(marks: [Mark], count: StripCount) -> List<Strip> {
   var strips = List.filled(count, Strip {})
   for mark in marks {
     for motion in mark.copies {
-      for patch in mark.patches { lay(edit strips, patch.moved(motion), mark.color) }
+      for patch in mark.patches { lay(edit strips, [patch.moved(motion)], mark.color) }
+    }
+
+    if mark.wedge is some(wedge) {
+      lay(edit strips, mark.copies.map(motion => wedge.moved(motion)), mark.color)
     }
   }
 
   strips
 }
 
-fn lay(edit strips: List<Strip>, patch: Patch, color: Color) {
+fn lay(edit strips: List<Strip>, patches: [Patch], color: Color) {
   count: StripCount = strips.size
   var loops = Map<Int, List<List<Flat>>>()
-  for piece in seams.cut(chart(patch, count), count) {
+  for piece in patches.flat_map(patch => seams.cut(chart(patch, count), count)) {
     loops.get_or_insert(piece.strip, []).push(flatten(piece.outline, count))
   }
 

@@ -1,9 +1,11 @@
 import extra/space { Mat3 }
 
+import ./design { Stroke }
 import ./mark
 import ./patch
 import ./patterns { Pattern }
 import ./places { Place, at, covers, surrounds_origin }
+import ./symmetry { Symmetry }
 
 fn strips_of(patches: [Patch], count: StripCount) -> List<Strip> {
   unwrap([Mark { color: :gold, patches, copies: [Mat3.identity()] }], count)
@@ -91,4 +93,36 @@ test "the strips add up to the ball's area" (count: StripCount) {
   var area = 0.0
   for i, corner in edge { area += corner.cross(edge[(i + 1) % edge.size]) / 2.0 }
   expect (area * F64(count)).is_near(4.0 * pi, 0.005)
+}
+
+fn filled_mark(line: [Point], symmetry: Symmetry) -> Mark {
+  shape = design.line_through(line)
+  Mark(Stroke { shape, color: :gold, width: 0.005, reach: 0.02, is_filled: true }, symmetry)
+}
+
+// The equator reflects each loop onto one that goes round the other way.
+test "the copies of a filled figure 8 don't cancel" {
+  line = [at(20.0, 0.0), at(10.0, 8.0), at(-10.0, -8.0), at(-20.0, 0.0)]
+  strips = unwrap([filled_mark(line, Symmetry { solid: :octahedron })], 12)
+  expect glued_at(strips, each(10.0, -10.0), each(3.0, -3.0)) == :gold
+}
+
+test "the strips have every copy of a filled line, and no other ink" (
+  symmetry: Symmetry,
+  bend: Place,
+  count: StripCount,
+) {
+  tile = symmetry.solid.tile()
+  ends = [tile.edge, tile.face].map(hub => sphere.halfway(tile.corner, hub))
+  star = filled_mark([ends[0], sphere.toward(ends[0] + bend.point() * 0.4), ends[1]], symmetry)
+  patches = star.copies.flat_map(motion => star.ink().map(it => it.moved(motion)))
+  strips = unwrap([star], count)
+  for latitude in [-89.0, -60.0, -25.0, -5.0, 20.0, 50.0, 80.0] {
+    // None of these is right on a seam, where there's only the paper's edge to look at.
+    for longitude in [-179.9, -110.0, -0.1, 31.0, 70.3, 140.1] {
+      point = at(latitude, longitude)
+      agrees = (glued_at(strips, latitude, longitude) == :gold) == covers(patches, point)
+      expect agrees or patches.any(it => is_near_outline(it, point, 0.00125))
+    }
+  }
 }

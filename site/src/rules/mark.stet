@@ -6,8 +6,11 @@ import ./snap
 import ./sphere { Motion, Point }
 import ./symmetry { Symmetry }
 
-// Each of `copies` moves the patches to one place where they're drawn.
-pub data Mark { color: Color, patches: List<Patch>, copies: List<Motion> }
+// Each of `copies` moves the ink to one place where it's drawn.
+//
+// A wedge is a filling that has an edge along a mirror. All its copies are filled together, since
+// two shapes that each cover half of a pixel would leave a quarter of the ball's color in it.
+pub data Mark { color: Color, patches: List<Patch>, wedge: Patch? = none, copies: List<Motion> }
 
 pub fn all_of(design: Design) -> List<Mark> {
   design.strokes.map(stroke => Mark(stroke, design.symmetry))
@@ -15,21 +18,23 @@ pub fn all_of(design: Design) -> List<Mark> {
 
 pub fn Mark.new(stroke: Stroke, symmetry: Symmetry) -> Mark {
   anchors = anchors_of(stroke, symmetry)
-  Mark {
-    color: stroke.color,
-    patches: patches_of(stroke, anchors, symmetry),
-    copies: copies.distinct(anchors, symmetry.motions()),
-  }
+  (patches, wedge) = ink_of(stroke, anchors, symmetry)
+  Mark { color: stroke.color, patches, wedge, copies: copies.distinct(anchors, symmetry.motions()) }
 }
 
-pub fn Mark.point_count(self) -> Int { @copies.size * @patches.sum(it => it.outline.size) }
+// All the ink of one copy.
+pub fn Mark.ink(self) -> List<Patch> {
+  wedge = @wedge else return @patches
+  @patches + [wedge]
+}
+
+pub fn Mark.point_count(self) -> Int { @copies.size * @ink().sum(it => it.outline.size) }
 
 // The position of the topmost mark that has a copy at this point.
 pub fn find_at(marks: [Mark], point: Point, slack: F64) -> Int? {
   marks.find_last_where(mark => {
-    mark.copies.any(
-      motion => mark.patches.any(it => it.touches(motion.transpose().apply(point), slack))
-    )
+    ink = mark.ink()
+    mark.copies.any(motion => ink.any(it => it.touches(motion.transpose().apply(point), slack)))
   })
 }
 
@@ -45,19 +50,35 @@ pub fn anchors_of(stroke: Stroke, symmetry: Symmetry) -> List<Point> {
 // A dot that was only as wide as the pen would look like a slip.
 const dot_scale = 2.5
 
-fn patches_of(stroke: Stroke, anchors: [Point], symmetry: Symmetry) -> List<Patch> {
+// A mark's patches, and its wedge.
+fn ink_of(stroke: Stroke, anchors: [Point], symmetry: Symmetry) -> (List<Patch>, Patch?) {
   line: List<Point> = match stroke.shape {
-    :dot(_) => return patch.ribbon(anchors, stroke.width * dot_scale)
+    :dot(_) => return (patch.ribbon(anchors, stroke.width * dot_scale), none)
     :ring(_, radius) => patch.circle(anchors[0], radius)
     :line(_) => copy anchors
   }
 
-  var patches = patch.ribbon(line, stroke.width)
-  if stroke.is_filled {
-    patches.push(patch.inside(closed_by_mirrors(line, symmetry)))
+  ribbon = patch.ribbon(line, stroke.width)
+  if not stroke.is_filled { return (ribbon, none) }
+  (border, mirrors) = (closed_by_mirrors(line, symmetry), symmetry.mirrors())
+  filling = patch.inside(border)
+  if stroke.shape is not :line(_) or not closes_along_mirror(border, mirrors) {
+    return (ribbon + [filling], none)
   }
 
-  patches
+  // Copies that overlap are each filled alone too, or the two loops of a figure 8 could cancel.
+  if crosses_mirror(filling.outline, mirrors) { return (ribbon + [filling], filling) }
+  (ribbon, filling)
+}
+
+fn closes_along_mirror(border: [Point], mirrors: [Point]) -> Bool {
+  are_on_one_mirror(border[0], border[border.size - 1], mirrors)
+}
+
+fn crosses_mirror(outline: [Point], mirrors: [Point]) -> Bool {
+  mirrors.any(mirror => {
+    outline.any(point => side(point, mirror) > 0) and outline.any(point => side(point, mirror) < 0)
+  })
 }
 
 // A line from one mirror to the next cuts off the corner where they meet. With that corner filled,
@@ -74,8 +95,11 @@ fn closed_by_mirrors(line: [Point], symmetry: Symmetry) -> List<Point> {
 
 // Whether two points are on one mirror, with no other mirror passing between them.
 fn share_wall(a: Point, b: Point, mirrors: [Point]) -> Bool {
+  are_on_one_mirror(a, b, mirrors) and mirrors.all(mirror => side(a, mirror) * side(b, mirror) >= 0)
+}
+
+fn are_on_one_mirror(a: Point, b: Point, mirrors: [Point]) -> Bool {
   mirrors.any(mirror => side(a, mirror) == 0 and side(b, mirror) == 0)
-    and mirrors.all(mirror => side(a, mirror) * side(b, mirror) >= 0)
 }
 
 fn side(point: Point, mirror: Point) -> Int {

@@ -11,7 +11,7 @@ fn stroke_of(shape: Shape, is_filled: Bool = false) -> Stroke {
 }
 
 fn has_ink(mark: Mark, point: Point) -> Bool {
-  mark.copies.any(motion => covers(mark.patches.map(it => it.moved(motion)), point))
+  mark.copies.any(motion => covers(mark.ink().map(it => it.moved(motion)), point))
 }
 
 test "a line that stops short of two mirrors joins its copies in a ring" {
@@ -64,4 +64,10 @@ test "a design reads back as it was written, and a point off the ball is refused
   text = json.encode(ball)
   expect json.try_decode<Design>(text) == ball
   expect json.try_decode<Design>(text.replace("1", "0")) is none
+}
+
+test "a star is found by its filling, in any copy" {
+  star = Mark(stroke_of(:line([at(60.0, 1.0), at(75.0, 44.0)]), is_filled: true), octahedron)
+  expect find_at([star], at(-85.0, 100.0), 0.001) == 0
+  expect find_at([star], at(70.0, 134.0), 0.001) is none
 }

@@ -14,12 +14,12 @@ pub type Patch {
   pub readonly spread: F64,
 }
 
+// A reflected outline is read backward, so that every copy goes round the same way. Otherwise two
+// copies that are filled together would cancel where they meet.
 pub fn Patch.moved(self, motion: Motion) -> Patch {
-  Patch {
-    outline: @outline.map(point => motion.apply(point)),
-    center: motion.apply(@center),
-    spread: @spread,
-  }
+  var outline = @outline.map(point => motion.apply(point))
+  if motion.determinant() < 0.0 { outline.reverse() }
+  Patch { outline, center: motion.apply(@center), spread: @spread }
 }
 
 // Whether a point is in the patch, or within `slack` of it.

@@ -38,5 +38,5 @@ test "whatever a hand does makes a mark" (
   mark = Mark(design.Stroke { shape, color: :gold, width: 0.2, reach: 0.08, is_filled }, symmetry)
   expect symmetry.motions().size % mark.copies.size == 0
   expect not mark.patches.is_empty()
-  expect mark.patches.all(it => it.spread <= patch.widest_spread + 1e-9)
+  expect mark.ink().all(it => it.spread <= patch.widest_spread + 1e-9)
 }
