@@ -25,6 +25,39 @@ test "a dot is printed where it was drawn, and not in mirror image" {
   expect color_named(sheet_at(tab, 138.5, 118.9)) == :midnight
 }
 
+// The color of a sideways sheet as it goes to the printer. Its box has been turned upright, but
+// `color_at` still takes x as a share of the canvas's own width.
+fn printout_at(tab: BrowserTab, x: F64, y: F64) -> TestColor {
+  box = tab.bounding_box(css(".printout"))
+  tab.color_at(css(".printout"), x * box.width / 256.0, y * box.height / 188.0)
+}
+
+// This is the same dot. At 60 mm, the fifth of 8 strips has its middle at x = 139.8 and 22.5
+// degrees east, and a degree is 0.524 mm.
+test "the printout has the dot too, and follows the size and the number of strips" {
+  tab = open_still()
+  for name in ["Clear", "Tetrahedron", "Mirrors"] { tab.click(name) }
+  drag(tab, [(0.2, 0.394)])
+  tab.set_printing(true)
+  expect color_named(printout_at(tab, 138.5, 63.1)) == :rose
+  expect color_named(printout_at(tab, 117.5, 63.1)) == :midnight
+  tab.set_printing(false)
+  tab.type("Diameter in mm", "60")
+  tab.click("8")
+  tab.set_printing(true)
+  expect color_named(printout_at(tab, 136.8, 70.1)) == :rose
+  expect color_named(printout_at(tab, 138.5, 63.1)) == :midnight
+}
+
+test "the printout follows what's drawn in another tab" {
+  (drawing, printing) = (open_still(), open_still())
+  for name in ["Clear", "Tetrahedron", "Mirrors"] { drawing.click(name) }
+  printing.click("Unwrap & print")
+  drag(drawing, [(0.2, 0.394)])
+  printing.set_printing(true)
+  expect color_named(printout_at(printing, 138.5, 63.1)) == :rose
+}
+
 test "the strips for a ball of 60 mm are 188.5 mm across and 94.2 mm long" {
   tab = open_still()
   tab.click("Unwrap & print")

@@ -1,0 +1,120 @@
+#!/usr/bin/env python3
+"""Prints a ball of twelve dots, glues the PDF's strips back together, and looks for the dots.
+
+It goes only by what's on the paper: a strip's number says where it goes, and which end is up. The
+dots aren't their own mirror image, so a flipped, shuffled or misnumbered sheet doesn't pass.
+A place on paper is a complex number, in millimeters, with the imaginary axis going up the page.
+"""
+import collections
+import itertools
+import math
+
+from printer import print_to_pdf, streams
+
+PAPER, INK = (0x17, 0x24, 0x5A), (0xF4, 0xA3, 0xB4)
+DOT_RADIUS = 0.125
+MM_PER_POINT = 25.4 / 72
+
+Shape = collections.namedtuple("Shape", "color corners")
+Label = collections.namedtuple("Label", "glyphs place right up")
+
+
+def at(latitude, longitude):
+    ring = math.cos(latitude)
+    return (ring * math.sin(longitude), math.sin(latitude), ring * math.cos(longitude))
+
+
+def dot_centers():
+    """A tetrahedron's turns are the even shuffles of its corners."""
+    corners = [(0, 1, 0)] + [at(math.asin(-1 / 3), i * math.tau / 3) for i in range(3)]
+    for weights in itertools.permutations([0, 3, 7, 13]):
+        if sum(a > b for a, b in itertools.combinations(weights, 2)) % 2 == 0:
+            blend = [sum(w * part for w, part in zip(weights, axis)) for axis in zip(*corners)]
+            yield tuple(part / math.hypot(*blend) for part in blend)
+
+
+def transformed(outer, a, b, c, d, e, f):
+    return lambda x, y: outer(a * x + c * y + e, b * x + d * y + f)
+
+
+def read_page(stream):
+    """The filled shapes and the runs of text."""
+    shapes, labels, stack, corners = [], [], [], []
+    place, color = lambda x, y: complex(x, y) * MM_PER_POINT, None
+    for line in stream.decode("latin-1").splitlines():
+        *words, operator = line.split(" ")
+        if operator == "q":
+            stack.append((place, color))
+        elif operator == "Q":
+            place, color = stack.pop()
+        elif operator == "cm":
+            place = transformed(place, *map(float, words))
+        elif operator == "rg":
+            color = tuple(round(float(word) * 255) for word in words[-3:])
+        elif operator in ("m", "l"):
+            corners.append(place(*map(float, words)))
+        elif operator in ("f", "S", "n"):
+            if operator == "f" and corners:
+                shapes.append(Shape(color, corners))
+            corners = []
+        elif operator == "Tm":
+            text = transformed(place, *map(float, words))
+            labels.append(Label([], text(0, 0), text(1, 0) - text(0, 0), text(0, 1) - text(0, 0)))
+        elif operator == "Tj":
+            code = words[-1].strip("<>")
+            labels[-1].glyphs.extend(int(code[i : i + 4], 16) for i in range(0, len(code), 4))
+    return shapes, labels
+
+
+def cut_out(pdf, radius, count):
+    """Each strip's label, and its ink's corners in radii from its middle, with the label on top."""
+    for shapes, labels in (read_page(stream) for stream in streams(pdf) if b" Tj\n" in stream):
+        ink = [corner for shape in shapes if shape.color == INK for corner in shape.corners]
+        for border in (shape.corners for shape in shapes if shape.color == PAPER):
+            tips = max(itertools.combinations(border, 2), key=lambda pair: abs(pair[0] - pair[1]))
+            middle = sum(tips) / 2
+            pairs = itertools.product(tips, labels)
+            top, label = min(pairs, key=lambda pair: abs(pair[0] - pair[1].place))
+            right = (top - middle) / abs(top - middle) / 1j
+            is_upright = (label.right / right).real > 0.99 and (label.up / right).imag > 0.99
+            assert is_upright, "A strip's number is flipped or turned."
+            places = ((corner - middle) / right / radius for corner in ink)
+            yield label, [place for place in places if abs(place.real) < math.pi / count]
+
+
+def check(diameter, count):
+    centers, radius = list(dot_centers()), diameter / 2
+    dot = {"shape": {"dot": dict(zip("xyz", centers[0]))}, "color": "rose", "width": 0.1, "reach": 0}
+    symmetry = {"solid": "tetrahedron", "has_mirrors": False}
+    pdf = print_to_pdf(
+        plan={"diameter": diameter, "strip_count": count},
+        design={"symmetry": symmetry, "paper": "midnight", "strokes": [dot]},
+    )
+    strips = list(cut_out(pdf, radius, count))
+
+    # A font has its digits in order, so the first strip's 1 gives away the rest.
+    zero = strips[0][0].glyphs[0] - 1
+    numbers = ["".join(str(glyph - zero) for glyph in label.glyphs) for label, _ in strips]
+    assert numbers == [str(i + 1) for i in range(count)], f"The strips are numbered {numbers}."
+
+    rims = {center: [] for center in centers}
+    for i, (_, places) in enumerate(strips):
+        for place in places:
+            longitude = math.tau * (i + 0.5) / count - math.pi + place.real / math.cos(place.imag)
+            point = at(place.imag, longitude)
+            center = min(centers, key=lambda it: math.dist(it, point))
+            outside = (math.dist(center, point) - DOT_RADIUS) * radius
+            assert outside < 0.1, f"Strip {i + 1} has ink {outside:.1f} mm from any dot."
+            if outside > -0.1:
+                rims[center].append(point)
+
+    # A dot is whole if each point of its rim has another across from it.
+    for center, rim in rims.items():
+        spans = [max(math.dist(point, other) for other in rim) for point in rim]
+        assert min(spans, default=0) > 1.96 * DOT_RADIUS, f"The dot at {center} isn't whole."
+
+
+# These take one sideways sheet, two sideways sheets and three upright ones.
+check(80, 12)
+check(100, 24)
+check(150, 16)
