@@ -2,12 +2,14 @@
 import math { pi, tau }
 import vectors { Vec2, vec2, vec3 }
 
+import ./design { Reach, greatest_reach }
 import ./sphere { Motion, Point }
 
 // A position on the screen, measured from the top left corner of the stage.
 pub type Pixel = Vec2<F64>
 
 pub const greatest_zoom = 4.0
+const reach_in_pixels = 13.0
 
 // `spin` carries the ball's front to the right, and `tilt` brings its top into view.
 pub data Camera {
@@ -21,6 +23,15 @@ pub fn Camera.center(self) -> Pixel { @stage / 2.0 }
 
 // The ball's radius in pixels.
 pub fn Camera.radius(self) -> F64 { max(min(@stage.x * 0.46, @stage.y * 0.44) * @zoom, 1.0) }
+
+// How near a mirror has to be to catch an end, in radii of the ball.
+pub fn Camera.reach(self) -> Reach {
+  // These are README.md's numbers, written out so that they don't change with the constants.
+  claim if 162.5 <= @radius() <= 1e6 { (result * @radius() - 13.0).abs() <= 1e-9 }
+  claim if @radius() < 162.5 { (result - 0.08).abs() <= 1e-12 }
+
+  min(reach_in_pixels / @radius(), greatest_reach)
+}
 
 // Moves the ball to face the screen, with z toward the viewer.
 pub fn Camera.motion(self) -> Motion {

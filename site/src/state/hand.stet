@@ -3,7 +3,7 @@ import vectors { vec2 }
 import extra/gestures { Pointers }
 
 import ../rules/camera { Pixel }
-import ../rules/design { Reach, Stroke, greatest_reach }
+import ../rules/design { Stroke }
 import ../rules/mark { Mark }
 import ../rules/sketch { Sketch }
 import ../rules/snap
@@ -12,8 +12,6 @@ import ./brush
 import ./viewpoint
 import ./work
 
-// An end is caught by a mirror that's within this many pixels.
-const reach_in_pixels = 13.0
 const eraser_radius_in_pixels = 4.0
 
 var pointers = Pointers()
@@ -21,7 +19,7 @@ var sketch: Sketch? = none
 var drawing_id = 0
 var pointer: Pixel? = none
 
-live reach: Reach = min(reach_in_pixels / viewpoint.camera.radius(), greatest_reach)
+live reach = viewpoint.camera.reach()
 
 pub live is_turning = @pointers.count() > 0 and @sketch is none
 
