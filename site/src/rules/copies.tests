@@ -46,3 +46,10 @@ test "a whole edge has one copy for each edge" {
 test "a dot that just misses a mirror keeps all its copies" {
   expect count([sphere.toward(vec3(0.00001, 1.0, 0.3))], :cube) == 48
 }
+
+// A point and its reflection are twice as far from each other as from the mirror.
+test "copies coincide within a billionth of the radius, and no further" {
+  (near, far) = (vec3(0.49e-9, 0.96, 0.28), vec3(0.51e-9, 0.96, 0.28))
+  expect count([near], :cube) == 24 and count([far], :cube) == 48
+  expect count([sphere.top, near], :cube) == 24 and count([sphere.top, far], :cube) == 48
+}

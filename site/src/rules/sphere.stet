@@ -26,7 +26,18 @@ pub fn length_of(line: [Point]) -> F64 {
 }
 
 // Whether two points differ only by rounding. On a ball the size of the Earth, that's within 7 mm.
-pub fn is_same(a: Point, b: Point) -> Bool { (a - b).length_squared() < 1e-18 }
+pub fn is_same(a: Point, b: Point) -> Bool {
+  // That's a billionth of the radius. The claims about copies and motions all rest on this.
+  claim if result { chord(a, b) <= 1.001e-9 }
+  claim if chord(a, b) <= 0.999e-9 { result }
+
+  (a - b).length_squared() < 1e-18
+}
+
+spec fn chord(a: Point, b: Point) -> F64 {
+  (x, y, z) = (a.x - b.x, a.y - b.y, a.z - b.z)
+  (x * x + y * y + z * z).sqrt()
+}
 
 // The reflection in the plane that has this unit normal.
 pub fn reflection(normal: Point) -> Motion {
