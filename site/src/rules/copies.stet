@@ -4,22 +4,7 @@ import ./sphere { Motion, Point }
 
 // One motion for each different copy.
 pub fn distinct(anchors: [Point], motions: [Motion]) -> List<Motion> {
-  // No copy is drawn twice.
-  claim every later in 0..result.size {
-    every earlier in 0..later { not coincide(anchors, result[earlier], result[later]) }
-  }
-
-  // No copy is lost, and none is made up.
-  claim every motion in motions {
-    any kept in result { identical(kept, motion) or coincide(anchors, kept, motion) }
-  }
-
-  claim every kept in result {
-    any motion in motions { identical(kept, motion) }
-  }
-
-  // A mark whose copies all differ gets the full number.
-  claim if are_all_apart(anchors, motions) { result.size == motions.size }
+  claim has_each_once(result, anchors, motions)
 
   var kept = List<Motion>()
   for motion in motions {
@@ -27,6 +12,19 @@ pub fn distinct(anchors: [Point], motions: [Motion]) -> List<Motion> {
   }
 
   kept
+}
+
+// The rule for copies. None is drawn twice, none is lost and none is made up, so a mark whose
+// copies all differ gets the full number.
+pub spec fn has_each_once(chosen: [Motion], anchors: [Point], motions: [Motion]) -> Bool {
+  are_all_apart(anchors, chosen)
+    and every motion in motions {
+      any kept in chosen { identical(kept, motion) or coincide(anchors, kept, motion) }
+    }
+    and every kept in chosen {
+      any motion in motions { identical(kept, motion) }
+    }
+    and (chosen.size == motions.size or not are_all_apart(anchors, motions))
 }
 
 spec fn are_all_apart(anchors: [Point], motions: [Motion]) -> Bool {

@@ -13,13 +13,26 @@ import ./symmetry { Symmetry }
 pub data Mark { color: Color, patches: List<Patch>, wedge: Patch? = none, copies: List<Motion> }
 
 pub fn all_of(design: Design) -> List<Mark> {
+  claim result.size == design.strokes.size
+  claim every i, stroke in design.strokes { is_mark_of(result[i], stroke, design.symmetry) }
+
   design.strokes.map(stroke => Mark(stroke, design.symmetry))
 }
 
 pub fn Mark.new(stroke: Stroke, symmetry: Symmetry) -> Mark {
+  claim is_mark_of(result, stroke, symmetry)
+
   anchors = anchors_of(stroke, symmetry)
   (patches, wedge) = ink_of(stroke, anchors, symmetry)
   Mark { color: stroke.color, patches, wedge, copies: copies.distinct(anchors, symmetry.motions()) }
+}
+
+// A mark's ink and its copies both go by where the stroke is once it has been snapped.
+spec fn is_mark_of(mark: Mark, stroke: Stroke, symmetry: Symmetry) -> Bool {
+  anchors = anchors_of(stroke, symmetry)
+  mark.color == stroke.color
+    and identical((mark.patches, mark.wedge), ink_of(stroke, anchors, symmetry))
+    and copies.has_each_once(mark.copies, anchors, symmetry.motions())
 }
 
 // All the ink of one copy.
@@ -40,6 +53,15 @@ pub fn find_at(marks: [Mark], point: Point, slack: F64) -> Int? {
 
 // The points that say where a stroke is, once it has been snapped.
 pub fn anchors_of(stroke: Stroke, symmetry: Symmetry) -> List<Point> {
+  // It's this symmetry's mirrors that count, and the reach that the stroke was drawn with.
+  claim match stroke.shape {
+    :dot(center) | :ring(center, _) => result.size == 1
+      and snap.is_centered(sphere.toward(center), result[0], symmetry, stroke.reach)
+    :line(spots) => result.size == spots.size and every i in [0, spots.size - 1] {
+      snap.is_snapped(sphere.toward(spots[i]), result[i], symmetry.mirrors(), stroke.reach)
+    }
+  }
+
   match stroke.shape {
     :dot(center) | :ring(center, _) => [snap.center(sphere.toward(center), symmetry, stroke.reach)]
     :line(spots) =>

@@ -66,6 +66,8 @@ pub fn line(points: [Point], mirrors: [Point], reach: F64) -> List<Point> {
 // Where the center of a dot or a ring goes. No hand could hit a hub exactly, so one that's within
 // reach comes before the mirrors that cross there.
 pub fn center(point: Point, symmetry: Symmetry, reach: F64) -> Point {
+  claim is_centered(point, result, symmetry, reach)
+
   hub = symmetry.hubs().first_where(it => sphere.distance(it, point) <= reach)
   hub else end(point, symmetry.mirrors(), reach)
 }
@@ -85,11 +87,22 @@ spec fn is_unit(point: Point) -> Bool {
 }
 
 // The rule for an end: it stays where it is, unless it can drop onto the nearest mirror.
-spec fn is_snapped(before: Point, after: Point, mirrors: [Point], reach: F64) -> Bool {
+pub spec fn is_snapped(before: Point, after: Point, mirrors: [Point], reach: F64) -> Bool {
   if is_out_of_reach(before, mirrors, reach) { return identical(after, before) }
   any mirror in mirrors {
     is_nearest(mirror, before, mirrors, reach)
       and identical(after, sphere.toward(drop_onto(mirror, before)))
+  }
+}
+
+// The rule for a center: it goes to a hub that's within reach, or else follows the rule for an end.
+pub spec fn is_centered(before: Point, after: Point, symmetry: Symmetry, reach: F64) -> Bool {
+  if every hub in symmetry.hubs() { not (sphere.distance(hub, before) <= reach) } {
+    return is_snapped(before, after, symmetry.mirrors(), reach)
+  }
+
+  any hub in symmetry.hubs() {
+    sphere.distance(hub, before) <= reach and identical(after, hub)
   }
 }
 
