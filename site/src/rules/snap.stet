@@ -1,6 +1,9 @@
 // Draws the ends of a line onto the mirrors that they're near, so that its copies join.
-import ./sphere { Point }
+import ./design { Reach, Spot }
+import ./sphere { Point, is_unit }
 import ./symmetry { Symmetry }
+
+part proofs/snap
 
 // How far a point is from a mirror's plane.
 fn gap(point: Point, mirror: Point) -> F64 { point.dot(mirror).abs() }
@@ -79,11 +82,31 @@ fn drop_onto(mirror: Point, point: Point) -> Point {
   point - mirror * point.dot(mirror)
 }
 
-spec fn is_unit(point: Point) -> Bool {
-  point.x.abs() <= 1.1
-    and point.y.abs() <= 1.1
-    and point.z.abs() <= 1.1
-    and (point.dot(point) - 1.0).abs() <= 1e-12
+// What someone who's drawing relies on, whichever mirror is chosen: an end that moves at all lands
+// on a mirror, and isn't carried much further than the reach.
+pub proof fn lands_nearby(spot: Spot, mirrors: [Point], reach: Reach, after: Point) {
+  spec before = sphere.toward(spot)
+
+  require every mirror in mirrors { is_unit(mirror) }
+  require is_snapped(before, after, mirrors, reach)
+
+  claim identical(after, before)
+    or any mirror in mirrors { has_landed(before, after, mirror, reach) }
+
+  toward_is_unit(spot)
+  prove every mirror in mirrors {
+    if gap(before, mirror) <= reach {
+      has_landed(before, sphere.toward(drop_onto(mirror, before)), mirror, reach)
+    }
+  } by {
+    drop_lands(before, mirror, reach)
+  }
+}
+
+spec fn has_landed(before: Point, after: Point, mirror: Point, reach: F64) -> Bool {
+  is_on(after, mirror)
+    and gap(after, mirror) <= 1e-10
+    and (after - before).length() <= 1.01 * reach + 2e-5
 }
 
 // The rule for an end: it stays where it is, unless it can drop onto the nearest mirror.

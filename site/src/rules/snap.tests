@@ -47,3 +47,7 @@ test "a snapped center is on the nearest mirror, even at a hub" (place: Place, s
   nearest = nearest_mirror(place.point(), symmetry.mirrors(), 0.1) else return
   expect gap(center(place.point(), symmetry, 0.1), symmetry.mirrors()[nearest]) < 1e-12
 }
+
+test "a point that's a hair off a mirror isn't on it" {
+  expect is_on(at(1e-8, 20.0), sphere.top) and not is_on(at(1e-7, 20.0), sphere.top)
+}

@@ -17,6 +17,14 @@ pub fn toward(direction: Point) -> Point {
   direction.normalize() else panic("a direction has to have a length")
 }
 
+// Whether a point is on the ball, to within rounding.
+pub fn is_unit(point: Point) -> Bool {
+  point.x.abs() <= 1.1
+    and point.y.abs() <= 1.1
+    and point.z.abs() <= 1.1
+    and (point.dot(point) - 1.0).abs() <= 1e-12
+}
+
 pub fn distance(a: Point, b: Point) -> F64 { a.cross(b).length().atan2(a.dot(b)) }
 
 pub fn length_of(line: [Point]) -> F64 {

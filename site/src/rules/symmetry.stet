@@ -91,3 +91,9 @@ const are_all_groups: Bool = motions_by_solid.all(motions => is_group(motions))
   and turns_by_solid.all(turns => is_group(turns))
 
 claim are_all_groups
+
+// Snapping relies on this.
+const are_mirrors_unit: Bool =
+  Solid.all.all(solid => Symmetry { solid }.mirrors().all(it => sphere.is_unit(it)))
+
+claim are_mirrors_unit
