@@ -38,6 +38,15 @@ pub fn cut(outline: [Knot], strip_count: Int) -> List<Piece> {
     any piece in result { is_in(knot, piece, strip_count) }
   }
 
+  // A piece is all of the outline that's on its strip, with its crossings, in the same order.
+  spec route = with_crossings(outline)
+  spec leftmost = strips_touched(route).0
+  claim follows(route, outline)
+  claim every i, piece in result {
+    piece.strip == (leftmost + i).floor_mod(strip_count)
+      and is_part(piece.outline, route, leftmost + i)
+  }
+
   knots = with_crossings(outline)
   (first, last) = strips_touched(knots)
   pieces = List.filled_by(last - first + 1, i => {
@@ -64,6 +73,47 @@ spec fn holds(part: [Knot], knot: Knot) -> Bool {
   }
 }
 
+spec fn is_part(part: [Knot], route: [Knot], strip: Int) -> Bool {
+  left = strip * strip_width
+  part.map(knot => (left + knot.east, knot.north))
+    == route
+      .filter(knot => left <= knot.east <= left + strip_width)
+      .map(knot => (knot.east, knot.north))
+}
+
+// Whether a route is the outline, with a knot added at each crossing and nowhere else.
+spec fn follows(route: [Knot], outline: [Knot]) -> Bool {
+  every i in 1..route.size { not jumps_seam(route[i - 1].east, route[i].east) }
+    and route.size > 0
+    and route.last() == outline.last()
+    and leads_along(route[..route.size - 1], outline)
+}
+
+// The same, for a route that's still on the outline's last step. Going back, each of its knots is
+// where that step began, or is a crossing that's further along the step than the knot before.
+spec fn leads_along(route: [Knot], outline: [Knot]) -> Bool {
+  if route.is_empty() or outline.size < 2 { return route.is_empty() and outline.size == 1 }
+  (earlier, knot) = (route[..route.size - 1], route[route.size - 1])
+  (from, to) = (outline[outline.size - 2], outline[outline.size - 1])
+  if knot == from { return leads_along(earlier, outline[..outline.size - 1]) }
+  before = earlier.last() else return false
+  is_crossing(knot, from, to)
+    and is_between(knot.east, before.east, to.east)
+    and leads_along(earlier, outline)
+}
+
+// A crossing is on a seam, between the heights of its step's ends, and under one unit above or
+// below the straight line that joins them.
+spec fn is_crossing(knot: Knot, from: Knot, to: Knot) -> Bool {
+  (run, rise) = (to.east - from.east, to.north - from.north)
+  knot.east.floor_mod(strip_width) == 0
+    and is_between(knot.east, from.east, to.east)
+    and min(from.north, to.north) <= knot.north <= max(from.north, to.north)
+    and ((knot.north - from.north) * run - rise * (knot.east - from.east)).abs() < run.abs()
+}
+
+spec fn is_between(east: Int, a: Int, b: Int) -> Bool { min(a, b) < east < max(a, b) }
+
 spec fn heights_at(outline: [Knot], east: Int) -> [Int] {
   outline.filter(knot => knot.east == east).map(knot => knot.north)
 }
@@ -86,6 +136,7 @@ fn strips_touched(knots: [Knot]) -> (Int, Int) {
 }
 
 fn part_on(knots: [Knot], strip: Int) -> List<Knot> {
+  claim is_part(result, knots, strip)
   claim heights_at(result, 0) == heights_at(knots, strip * strip_width)
   claim heights_at(result, strip_width) == heights_at(knots, (strip + 1) * strip_width)
   claim every knot in result {
@@ -110,11 +161,21 @@ fn part_on(knots: [Knot], strip: Int) -> List<Knot> {
 fn with_crossings(outline: [Knot]) -> List<Knot> {
   require not outline.is_empty()
   claim every knot in outline { result.has(knot) }
-  claim every i in 1..result.size { not jumps_seam(result[i - 1].east, result[i].east) }
+  claim follows(result, outline)
 
   var knots: List<Knot> = [outline[0]]
-  for to in outline[1..] {
-    while next_crossing(knots[knots.size - 1], to) is some(crossing) { knots.push(crossing) }
+  for i in 1..outline.size {
+    invariant follows(knots, outline[..i])
+
+    (from, to) = (outline[i - 1], outline[i])
+    while next_crossing(from, to, knots[knots.size - 1].east) is some(crossing) {
+      invariant knots.size > 0 and leads_along(knots, outline[..i + 1])
+      invariant min(from.east, to.east) <= knots[knots.size - 1].east <= max(from.east, to.east)
+      invariant every j in 1..knots.size { not jumps_seam(knots[j - 1].east, knots[j].east) }
+
+      knots.push(crossing)
+    }
+
     knots.push(to)
   }
 
@@ -125,17 +186,22 @@ spec fn jumps_seam(a: Int, b: Int) -> Bool {
   (min(a, b).floor_div(strip_width) + 1) * strip_width < max(a, b)
 }
 
-fn next_crossing(from: Knot, to: Knot) -> Knot? {
-  claim not jumps_seam(from.east, (result else to).east)
+// Where a step next crosses a seam, once it has come as far as `reached`.
+fn next_crossing(from: Knot, to: Knot, reached: Int) -> Knot? {
+  proved require min(from.east, to.east) <= reached <= max(from.east, to.east)
+  claim not jumps_seam(reached, (result else to).east)
+  claim if result is some(knot) {
+    is_crossing(knot, from, to) and is_between(knot.east, reached, to.east)
+  }
 
-  seam = if to.east > from.east {
-    from.east.floor_div(strip_width) + 1
+  seam = if to.east > reached {
+    reached.floor_div(strip_width) + 1
   } else {
-    (from.east - 1).floor_div(strip_width)
+    (reached - 1).floor_div(strip_width)
   }
 
   east = seam * strip_width
-  if not (min(from.east, to.east) < east < max(from.east, to.east)) { return none }
+  if not (min(reached, to.east) < east < max(reached, to.east)) { return none }
   Knot {
     east,
     north: from.north + (to.north - from.north) * (east - from.east) / (to.east - from.east),

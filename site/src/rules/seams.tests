@@ -22,3 +22,9 @@ test "an outline that stays on one strip is left whole" {
   expect cut(knots([(31, 0), (39, 7)]), 12)
     == [Piece { strip: 3, outline: knots([(1, 0), (9, 7)]) }]
 }
+
+// The true heights are 0.5, 1.5, 2.5 and so on, times 0.9.
+test "rounding doesn't build up along a step that crosses many seams" {
+  pieces = cut(knots([(5, 0), (105, 9)]), 12)
+  expect pieces[1..].map(piece => piece.outline[0].north) == [0, 1, 2, 3, 4, 4, 5, 6, 7, 8]
+}
