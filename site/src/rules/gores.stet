@@ -6,8 +6,8 @@ import vectors { Vec2, vec2 }
 import ./design { Color }
 import ./mark { Mark }
 import ./patch { Patch }
-import ./seams { Knot, strip_width }
-import ./sphere { Point }
+import ./seams { Knot, Piece, strip_width }
+import ./sphere { Motion, Point }
 
 pub type StripCount = Int where 6 <= it <= 24
 
@@ -23,29 +23,95 @@ pub data Strip { blots: List<Blot> = [] }
 
 const north_pole = 1_000_000
 
+// Ink that's filled all at once, cut at the seams.
+data Coat { color: Color, pieces: List<Piece> }
+
 pub fn unwrap(marks: [Mark], count: StripCount) -> List<Strip> {
-  var strips = List.filled(count, Strip {})
-  for mark in marks {
-    for motion in mark.copies {
-      for patch in mark.patches { lay(edit strips, [patch.moved(motion)], mark.color) }
-    }
+  spec all_coats = marks.flat_map(mark => coats_of(mark, count))
+  claim result.size == count
+  claim every i, strip in result { shows(strip, i, all_coats, count) }
 
-    if mark.wedge is some(wedge) {
-      lay(edit strips, mark.copies.map(motion => wedge.moved(motion)), mark.color)
-    }
-  }
-
-  strips
+  coats = marks.flat_map(mark => coats_of(mark, count))
+  List.filled_by(count, position => strip_at(position, coats, count))
 }
 
-fn lay(edit strips: List<Strip>, patches: [Patch], color: Color) {
-  count: StripCount = strips.size
-  var loops = Map<Int, List<List<Flat>>>()
-  for piece in patches.flat_map(patch => seams.cut(chart(patch, count), count)) {
-    loops.get_or_insert(piece.strip, []).push(flatten(piece.outline, count))
+// A strip has one blot for each coat that reaches it, in the same order, and no other ink.
+spec fn shows(strip: Strip, position: Int, coats: [Coat], count: StripCount) -> Bool {
+  reaching = coats.filter(coat => coat.reaches(position))
+  strip.blots.size == reaching.size
+    and every i, coat in reaching { is_blot_of(strip.blots[i], coat, position, count) }
+}
+
+// A blot has its coat's color, and one loop for each piece that was cut for its strip.
+spec fn is_blot_of(blot: Blot, coat: Coat, position: Int, count: StripCount) -> Bool {
+  pieces = coat.pieces.filter(piece => piece.strip == position)
+  blot.color == coat.color
+    and blot.loops.size == pieces.size
+    and every i, piece in pieces { identical(blot.loops[i], flatten(piece.outline, count)) }
+}
+
+fn Coat.reaches(self, position: Int) -> Bool {
+  claim result == any piece in @pieces { piece.strip == position }
+
+  @pieces.any(piece => piece.strip == position)
+}
+
+fn strip_at(position: Int, coats: [Coat], count: StripCount) -> Strip {
+  claim shows(result, position, coats, count)
+
+  var strip = Strip {}
+  for done, coat in coats {
+    invariant shows(strip, position, coats[..done], count)
+
+    if coat.reaches(position) { strip.blots.push(blot_of(coat, position, count)) }
   }
 
-  for strip, its_loops in loops { strips[strip].blots.push(Blot { color, loops: its_loops }) }
+  strip
+}
+
+fn blot_of(coat: Coat, position: Int, count: StripCount) -> Blot {
+  claim is_blot_of(result, coat, position, count)
+
+  pieces = coat.pieces.filter(piece => piece.strip == position)
+  Blot { color: coat.color, loops: pieces.map(piece => flatten(piece.outline, count)) }
+}
+
+fn coats_of(mark: Mark, count: StripCount) -> List<Coat> {
+  spec alone = mark.copies.size * mark.patches.size
+  claim every coat in result { coat.color == mark.color }
+
+  // Each copy of each patch is cut once, and then come all the copies of any wedge.
+  claim match mark.wedge {
+    none => result.size == alone
+    some(wedge) => result.size == alone + 1
+      and result[alone].pieces == mark.copies.flat_map(motion => pieces_of(wedge, motion, count))
+  }
+
+  claim every i, motion in mark.copies {
+    every j, patch in mark.patches {
+      result[i * mark.patches.size + j].pieces == pieces_of(patch, motion, count)
+    }
+  }
+
+  var coats = List<Coat>()
+  for motion in mark.copies {
+    for patch in mark.patches {
+      coats.push(Coat { color: mark.color, pieces: pieces_of(patch, motion, count) })
+    }
+  }
+
+  if mark.wedge is some(wedge) {
+    pieces = mark.copies.flat_map(motion => pieces_of(wedge, motion, count))
+    coats.push(Coat { color: mark.color, pieces })
+  }
+
+  coats
+}
+
+fn pieces_of(patch: Patch, motion: Motion, count: StripCount) -> List<Piece> {
+  claim seams.are_joined(result, count)
+
+  seams.cut(chart(patch.moved(motion), count), count)
 }
 
 // The line to cut along.
@@ -109,12 +175,20 @@ fn rounded(number: F64) -> Int {
 
 // Where a loop runs along a seam it has to curve as the strip's edge does, so it takes short steps.
 fn flatten(outline: [Knot], count: StripCount) -> List<Flat> {
+  // Every knot reaches the paper, and so every place where a line meets a seam.
+  claim every knot in outline { has_corner(result, knot, count) }
+
   var flat = List<Flat>()
   for i, from in outline {
+    invariant every knot in outline[..i] { has_corner(flat, knot, count) }
+
     to = outline[(i + 1) % outline.size]
     (east, north) = (to.east - from.east, to.north - from.north)
     steps = 1 + north.abs() * 40 / north_pole
     for step in 0..steps {
+      invariant every knot in outline[..i] { has_corner(flat, knot, count) }
+      invariant step == 0 or has_corner(flat, from, count)
+
       flat.push(
         on_paper(
           Knot { east: from.east + east * step / steps, north: from.north + north * step / steps },
@@ -125,6 +199,10 @@ fn flatten(outline: [Knot], count: StripCount) -> List<Flat> {
   }
 
   flat
+}
+
+spec fn has_corner(corners: [Flat], knot: Knot, count: StripCount) -> Bool {
+  any corner in corners { identical(corner, on_paper(knot, count)) }
 }
 
 fn on_paper(knot: Knot, count: StripCount) -> Flat {

@@ -17,6 +17,12 @@ pub type Patch {
 // A reflected outline is read backward, so that every copy goes round the same way. Otherwise two
 // copies that are filled together would cancel where they meet.
 pub fn Patch.moved(self, motion: Motion) -> Patch {
+  spec images = @outline.map(point => motion.apply(point))
+  claim identical(
+    result.outline,
+    if motion.determinant() < 0.0 { images.reversed() } else { images },
+  )
+
   var outline = @outline.map(point => motion.apply(point))
   if motion.determinant() < 0.0 { outline.reverse() }
   Patch { outline, center: motion.apply(@center), spread: @spread }

@@ -13,20 +13,7 @@ pub data Piece { strip: Int, outline: List<Knot> }
 pub fn cut(outline: [Knot], strip_count: Int) -> List<Piece> {
   require strip_count > 0 and not outline.is_empty()
 
-  // What leaves a strip enters its neighbor, at the same heights and in the same order. The last
-  // strip's neighbor is the first.
-  claim every i in 1..result.size {
-    result[i].strip == (result[i - 1].strip + 1).floor_mod(strip_count)
-  }
-
-  claim every i in 1..result.size {
-    heights_at(result[i - 1].outline, strip_width) == heights_at(result[i].outline, 0)
-  }
-
-  // Nothing reaches a seam without having a piece on the other side.
-  claim result.size > 0
-  claim every knot in result[0].outline { knot.east > 0 }
-  claim every knot in result[result.size - 1].outline { knot.east < strip_width }
+  claim are_joined(result, strip_count)
 
   // No ink falls outside its strip.
   claim every piece in result {
@@ -59,6 +46,20 @@ pub fn cut(outline: [Knot], strip_count: Int) -> List<Piece> {
   }
 
   pieces
+}
+
+// The rule for seams. What leaves a strip enters its neighbor, at the same heights and in the same
+// order, and the last strip's neighbor is the first. Nothing reaches a seam without having a piece
+// on the other side.
+pub spec fn are_joined(pieces: [Piece], strip_count: Int) -> Bool {
+  strip_count > 0
+    and pieces.size > 0
+    and every i in 1..pieces.size {
+      pieces[i].strip == (pieces[i - 1].strip + 1).floor_mod(strip_count)
+        and heights_at(pieces[i - 1].outline, strip_width) == heights_at(pieces[i].outline, 0)
+    }
+    and every knot in pieces[0].outline { knot.east > 0 }
+    and every knot in pieces[pieces.size - 1].outline { knot.east < strip_width }
 }
 
 spec fn is_in(knot: Knot, piece: Piece, strip_count: Int) -> Bool {
