@@ -57,15 +57,21 @@ pub fn anchors_of(stroke: Stroke, symmetry: Symmetry) -> List<Point> {
   claim match stroke.shape {
     :dot(center) | :ring(center, _) => result.size == 1
       and snap.is_centered(sphere.toward(center), result[0], symmetry, stroke.reach)
-    :line(spots) => result.size == spots.size and every i in [0, spots.size - 1] {
-      snap.is_snapped(sphere.toward(spots[i]), result[i], symmetry.mirrors(), stroke.reach)
-    }
+    :line(spots) => result.size >= spots.size
+      and every (drawn, end) in [
+        (spots[0], result[0]),
+        (spots[spots.size - 1], result[result.size - 1]),
+      ] {
+        snap.is_snapped(sphere.toward(drawn), end, symmetry.mirrors(), stroke.reach)
+      }
   }
 
   match stroke.shape {
     :dot(center) | :ring(center, _) => [snap.center(sphere.toward(center), symmetry, stroke.reach)]
-    :line(spots) =>
-      snap.line(spots.map(spot => sphere.toward(spot)), symmetry.mirrors(), stroke.reach)
+    :line(spots) => {
+      points = spots.map(spot => sphere.toward(spot))
+      sphere.with_ways_chosen(snap.line(points, symmetry.mirrors(), stroke.reach))
+    }
   }
 }
 
@@ -108,7 +114,7 @@ fn crosses_mirror(outline: [Point], mirrors: [Point]) -> Bool {
 fn closed_by_mirrors(line: [Point], symmetry: Symmetry) -> List<Point> {
   (start, finish) = (line[0], line[line.size - 1])
   mirrors = symmetry.mirrors()
-  if share_wall(start, finish, mirrors) { return line }
+  if are_on_one_mirror(start, finish, mirrors) { return line }
   corner = symmetry.hubs()
       .first_where(hub => share_wall(hub, start, mirrors) and share_wall(hub, finish, mirrors))
     else return line

@@ -2,6 +2,7 @@ import json
 
 import ./design { Shape }
 import ./places { at, covers }
+import ./solid { Solid }
 
 // The octahedron has a mirror at every 45 degrees of longitude.
 const octahedron = Symmetry { solid: :octahedron }
@@ -70,4 +71,23 @@ test "a star is found by its filling, in any copy" {
   star = Mark(stroke_of(:line([at(60.0, 1.0), at(75.0, 44.0)]), is_filled: true), octahedron)
   expect find_at([star], at(-85.0, 100.0), 0.001) == 0
   expect find_at([star], at(70.0, 134.0), 0.001) is none
+}
+
+// Lines between hubs have the most copies whose points coincide.
+test "a copy that's left out would have added no ink" {
+  symmetry = Symmetry { solid: each(Solid.all), has_mirrors: each(true, false) }
+  tile = symmetry.solid.tile()
+  start = each(tile.corner, tile.edge, tile.face)
+  for finish in symmetry.hubs() {
+    mark = Mark(stroke_of(:line([start, finish]), is_filled: true), symmetry)
+    for patch in mark.ink() {
+      if not patch.touches(patch.center, 0.0) { continue }
+      expect symmetry.motions()
+        .all(motion => find_at([mark], motion.apply(patch.center), 0.001) == 0)
+    }
+  }
+}
+
+test "a line from the top to the bottom has a copy for each way round" {
+  expect Mark(stroke_of(:line([sphere.top, -sphere.top])), octahedron).copies.size == 3 * 4
 }

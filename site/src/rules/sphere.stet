@@ -76,6 +76,21 @@ pub fn halfway(a: Point, b: Point) -> Point {
   if is_same(a, -b) { across(a) } else { toward(a + b) }
 }
 
+// There are many ways between opposite points, so this adds a point to say which the line takes.
+pub fn with_ways_chosen(line: [Point]) -> List<Point> {
+  require not line.is_empty()
+  claim result.size >= line.size
+  claim identical(result[0], line[0]) and identical(result[result.size - 1], line[line.size - 1])
+
+  var chosen: List<Point> = [line[0]]
+  for i in 1..line.size {
+    if is_same(line[i - 1], -line[i]) { chosen.push(halfway(line[i - 1], line[i])) }
+    chosen.push(line[i])
+  }
+
+  chosen
+}
+
 // A step this short looks straight, however the ball is turned.
 pub const longest_step = 0.07
 
