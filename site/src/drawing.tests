@@ -1,6 +1,6 @@
 import test_tabs { BrowserTab, css }
 
-import ./driving { begin_drag, drag, ink_at, open_still, pixel_of, point, tally }
+import ./driving { begin_drag, drag, ink_at, open_still, pixel_of, point, stage, tally }
 
 with test_tabs
 
@@ -89,4 +89,34 @@ test "a stroke's copies show before it's let go" {
   expect not is_overlaid(tab, (-0.07, 0.38))
   begin_drag(tab, [(0.06, 0.35), (0.08, 0.41)])
   expect is_overlaid(tab, (-0.07, 0.38))
+}
+
+// The octahedron's corners are on the axes, so its motions shuffle a point's three parts and change
+// their signs. Its turns are those that make an even number of swaps and changes in all.
+test "every copy is painted, front and back, and the reflected ones only with mirrors" {
+  tab = open_still()
+  for name in ["Clear", "Octahedron"] { tab.click(name) }
+  has_mirrors = each(true, false)
+  if not has_mirrors { tab.click("Mirrors") }
+  tab.type("Width", "9")
+  (a, b, c) = (2.0 / 11.0, 6.0 / 11.0, 9.0 / 11.0)
+  drag(tab, [(a, b * 0.3.cos() - c * 0.3.sin())])
+  shuffles = [(a, b, c), (b, c, a), (c, a, b), (b, a, c), (a, c, b), (c, b, a)]
+  for facing in [1.0, -1.0] {
+    for i, parts in shuffles {
+      for signs in 0..8 {
+        (x, y, z) = (signed(parts.0, signs), signed(parts.1, signs / 2), signed(parts.2, signs / 4))
+        if y * 0.3.sin() + facing * z * 0.3.cos() < 0.1 { continue }
+        is_turn = (i < 3) == (x * y * z > 0.0)
+        ink = ink_at(tab, (facing * x, y * 0.3.cos() - facing * z * 0.3.sin()))
+        expect ink == if has_mirrors or is_turn { :rose } else { :midnight }
+      }
+    }
+
+    for _ in 0..12 { tab.press_in(stage, "right") }
+  }
+}
+
+fn signed(part: F64, flips: Int) -> F64 {
+  if flips % 2 == 0 { part } else { -part }
 }

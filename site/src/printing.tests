@@ -88,6 +88,15 @@ test "a larger ball goes on to a second sheet, and its size is remembered" {
   expect color_named(sheet_at(tab, 135.0, 67.8, sheet: 2)) == :snow
 }
 
+test "a last strip that doesn't fit gets a sheet of its own" {
+  tab = open_still()
+  tab.click("Unwrap & print")
+  tab.type("Diameter in mm", "82")
+  expect tab.is_visible(role(:img, "Strip 12 of 12, for a ball 82 mm across"))
+  expect [116.0, 128.0, 140.0].map(x => sheet_at(tab, x, 91.0, sheet: 2).a > 0)
+    == [false, true, false]
+}
+
 test "a size that can't be printed is refused" {
   tab = open_still()
   tab.click("Unwrap & print")

@@ -96,3 +96,11 @@ test "drawing stops the spin" {
   drag(tab, [(0.0, 0.35)])
   expect tab.attribute("Spin", "aria-pressed") == "false"
 }
+
+test "the wheel zooms in, and Zoom out goes back" {
+  tab = open_still()
+  tab.scroll_by(stage, 0, -100)
+  expect tab.is_enabled("Zoom out")
+  tab.click("Zoom out")
+  expect tab.is_disabled("Zoom out") and ink_at(tab, (0.0, 0.163)) == :snow
+}

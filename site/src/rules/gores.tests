@@ -47,6 +47,38 @@ test "the strips have ink just where the ball does" (
   }
 }
 
+// Whether the strips agree with the ball just over 0.05 mm to each side of each step of an outline.
+fn has_true_edges(patch: Patch, count: StripCount) -> Bool {
+  strips = strips_of([patch], count)
+  for i in 1..patch.outline.size {
+    (from, to) = (patch.outline[i - 1], patch.outline[i])
+    if sphere.distance(from, to) < 1e-6 { continue }
+    for aside in [-0.00126, 0.00126] {
+      point = sphere.toward(from.mix(to, 0.4937) + sphere.toward(from.cross(to)) * aside)
+      (latitude, longitude) = (point.y.asin().to_degrees(), point.x.atan2(point.z).to_degrees())
+
+      // Paper and ink follow a seam's curve in straight steps, which fall up to 0.004 mm short.
+      strips_along = (longitude + 180.0) / 360.0 * F64(count)
+      from_seam = (strips_along - strips_along.round()).abs() * tau / F64(count)
+      if from_seam * latitude.to_radians().cos() < 0.00011 { continue }
+      agrees = (glued_at(strips, latitude, longitude) is not none) == covers([patch], point)
+      if not agrees and not is_near_outline(patch, point, 0.00125) { return false }
+    }
+  }
+
+  true
+}
+
+test "the ink's edges are within 0.05 mm on a ball of 80 mm" (
+  corners: [Place; 3],
+  count: StripCount,
+) {
+  expect has_true_edges(patch.inside(corners.map(place => place.point())), count)
+}
+
+// This has an edge that grazes a seam.
+expect has_true_edges(patch.inside([at(0.0, 180.0), at(85.0, -139.0), at(0.0, 24.0)]), 6)
+
 fn is_near_outline(patch: Patch, point: Point, slack: F64) -> Bool {
   for i in 1..patch.outline.size {
     if sphere.stray(point, patch.outline[i - 1], patch.outline[i]) <= slack { return true }
@@ -124,5 +156,29 @@ test "the strips have every copy of a filled line, and no other ink" (
       agrees = (glued_at(strips, latitude, longitude) == :gold) == covers(patches, point)
       expect agrees or patches.any(it => is_near_outline(it, point, 0.00125))
     }
+  }
+}
+
+// The heights, on paper, at which an outline comes to one edge of a strip or leaves it.
+fn heights_on_edge(strip: Strip, side: F64, count: StripCount) -> List<F64> {
+  var heights = List<F64>()
+  for corners in strip.blots.flat_map(blot => blot.loops) {
+    is_on_edge = corners.map(it => it.x.is_near(side * pi / F64(count) * it.y.cos(), 1e-12))
+    for i, corner in corners {
+      (before, after) = ((i + corners.size - 1) % corners.size, (i + 1) % corners.size)
+      if is_on_edge[i] and not (is_on_edge[before] and is_on_edge[after]) { heights.push(corner.y) }
+    }
+  }
+
+  heights.sorted()
+}
+
+test "both edges of a slanting line leave each strip where they enter the next" (
+  count: StripCount,
+) {
+  strips = strips_of(patch.ribbon(patch.circle(at(50.0, 17.0), 1.3), 0.03), count)
+  for i, strip in strips {
+    leaving = heights_on_edge(strip, 1.0, count)
+    expect leaving.size >= 2 and leaving == heights_on_edge(strips[(i + 1) % count], -1.0, count)
   }
 }

@@ -27,6 +27,9 @@ pub fn Plan.circumference(self) -> F64 { pi * F64(@diameter) }
 
 // The width and height of each sheet. It lies on its side unless the strips are too long for that.
 pub fn Plan.sheet_size(self) -> (Int, Int) {
+  // It fits inside margins of 10 mm on A4, which is 210 wide, and on Letter, which is 279 long.
+  claim min(result.0, result.1) <= 210 - 20 and max(result.0, result.1) <= 279 - 20
+
   // A strip reaches halfway round the ball, and pi is under 3.142.
   claim 3142 * @diameter <= 2 * 1000 * (result.1 - head_room - foot_room)
 
