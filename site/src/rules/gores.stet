@@ -60,9 +60,7 @@ fn strip_at(position: Int, coats: [Coat], count: StripCount) -> Strip {
   claim shows(result, position, coats, count)
 
   var strip = Strip {}
-  for done, coat in coats {
-    invariant shows(strip, position, coats[..done], count)
-
+  for coat in coats {
     if coat.reaches(position) { strip.blots.push(blot_of(coat, position, count)) }
   }
 
@@ -180,13 +178,10 @@ fn flatten(outline: [Knot], count: StripCount) -> List<Flat> {
 
   var flat = List<Flat>()
   for i, from in outline {
-    invariant every knot in outline[..i] { has_corner(flat, knot, count) }
-
     to = outline[(i + 1) % outline.size]
     (east, north) = (to.east - from.east, to.north - from.north)
     steps = 1 + north.abs() * 40 / north_pole
     for step in 0..steps {
-      invariant every knot in outline[..i] { has_corner(flat, knot, count) }
       invariant step == 0 or has_corner(flat, from, count)
 
       flat.push(

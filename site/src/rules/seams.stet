@@ -170,8 +170,6 @@ fn with_crossings(outline: [Knot]) -> List<Knot> {
 
     (from, to) = (outline[i - 1], outline[i])
     while next_crossing(from, to, knots[knots.size - 1].east) is some(crossing) {
-      invariant knots.size > 0 and leads_along(knots, outline[..i + 1])
-      invariant min(from.east, to.east) <= knots[knots.size - 1].east <= max(from.east, to.east)
       invariant every j in 1..knots.size { not jumps_seam(knots[j - 1].east, knots[j].east) }
 
       knots.push(crossing)

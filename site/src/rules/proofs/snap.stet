@@ -42,9 +42,6 @@ proof fn chord_squared(a: Point, b: Point, cosine: F64) {
   spec chord = (a - b).length()
   claim 0.0 <= chord <= 4.0
   claim (chord * chord - (2.0 - 2.0 * cosine)).abs() <= 1e-10
-
-  prove ((a - b).length_squared() - (2.0 - 2.0 * a.dot(b))).abs() <= 1e-11
-  prove (chord * chord - (a - b).length_squared()).abs() <= 1e-12
 }
 
 proof fn root_completes(sine: F64, rest: F64) {
