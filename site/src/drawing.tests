@@ -84,6 +84,16 @@ test "a mirror lights up only while it would catch the end" {
   expect probes.map(place => is_overlaid(tab, place)) == [false, true]
 }
 
+test "while a line is being drawn, the mirrors at both of its ends are lit" {
+  tab = open_still()
+  tab.click("Line")
+  begin_drag(tab, [(0.01, 0.3), (0.06, 0.38)])
+  probes = [(0.0, -0.3), (0.33, 0.583)]
+  expect probes.map(place => is_overlaid(tab, place)) == [true, false]
+  point(tab, (0.13, 0.38))
+  expect probes.map(place => is_overlaid(tab, place)) == [true, true]
+}
+
 test "a stroke's copies show before it's let go" {
   tab = open_still()
   expect not is_overlaid(tab, (-0.07, 0.38))

@@ -1,7 +1,13 @@
 // Where two copies of a filling meet along a mirror, none of the ball may show between them.
+import json
+import math { pi }
 import test_tabs { BrowserTab, TestColor, css }
 
-import ./driving { drag, open_still, pixel_of }
+import ./driving { drag, ink_at, open_still, pixel_of, stage }
+import ./rules/camera { Camera }
+import ./rules/design { Design, Stroke }
+import ./rules/sphere
+import ./rules/symmetry { Symmetry }
 
 with test_tabs
 
@@ -56,4 +62,35 @@ test "a star is solid on the sheet" {
     expect pale_pixels(tab, ".preview", [(x * scale, 87.0 * scale), (x * scale, 95.0 * scale)])
       == []
   }
+}
+
+test "none of 120 copies is missing, of a star's filling or of a dot" {
+  set_time_limit(2m)
+  symmetry = Symmetry { solid: :icosahedron }
+  tile = symmetry.solid.tile()
+  line = design.line_through([tile.edge, tile.face].map(hub => sphere.halfway(tile.corner, hub)))
+  inside = sphere.toward(tile.corner * 4.0 + tile.edge + tile.face)
+  shape = each<design.Shape>(line, :dot(inside))
+  stroke = Stroke { shape, color: :gold, width: 0.02, reach: 0.01, is_filled: true }
+  tab = open_still()
+  tab.store(:local, "design", json.encode(Design { symmetry, paper: :pine, strokes: [stroke] }))
+
+  // This looks at the ball from four sides, and then from above and below.
+  var camera = Camera {}, seen = Set<Int>()
+  for (right, down) in [(6, 0), (6, 0), (6, 0), (6, 0), (0, 5), (0, -12)] {
+    for _ in 0..right { tab.press_in(stage, "right") }
+    for _ in 0..down.abs() {
+      tab.press_in(stage, if down > 0 { "down" } else { "up" })
+    }
+
+    camera.turn_by(F64(right) * pi / 12.0, F64(down) * pi / 12.0)
+    for i, motion in symmetry.motions() {
+      place = camera.motion().apply(motion.apply(inside))
+      if place.z < 0.4 { continue }
+      expect ink_at(tab, (place.x, place.y)) == :gold
+      seen.add(i)
+    }
+  }
+
+  expect seen.size == 120
 }
