@@ -1,6 +1,10 @@
+import math { tau }
+import vectors { vec2 }
+
+import ./camera { Camera }
 import ./mark { Mark }
 import ./patch
-import ./places { Place, at }
+import ./places { Place, at, covers }
 import ./symmetry { Symmetry }
 
 fn shape_of(form: Form, points: [Point]) -> Shape {
@@ -39,4 +43,21 @@ test "whatever a hand does makes a mark" (
   expect symmetry.motions().size % mark.copies.size == 0
   expect not mark.patches.is_empty()
   expect mark.ink().all(it => it.spread <= patch.widest_spread + 1e-9)
+}
+
+// The hand runs off the ball on the right and on the left, where the line follows the rim.
+test "a belt that's drawn from rim to rim is filled along its whole length" {
+  camera = Camera { tilt: 0.0 }
+  oval = List.filled_by(81, i => {
+    angle = tau * F64(i) / 80.0
+    camera.point_at(camera.center() + vec2(1.1 * angle.sin(), 0.12 * angle.cos()) * camera.radius())
+  })
+
+  shape = shape_of(:freehand, oval)
+  stroke = design.Stroke { shape, color: :gold, width: 0.005, reach: 0.0, is_filled: true }
+  ink = Mark(stroke, Symmetry { solid: :tetrahedron, has_mirrors: false }).ink()
+  for longitude in -80..=80 by 10 {
+    expect [-9.0, -2.0, 2.0, 9.0].map(latitude => covers(ink, at(latitude, F64(longitude))))
+      == [false, true, true, false]
+  }
 }
