@@ -61,3 +61,36 @@ test "any loop's patch stays within half of the ball" (first: Place, rest: List<
   expect patch.spread <= widest_spread + 1e-9
   expect patch.outline.all(point => sphere.distance(point, patch.center) <= patch.spread + 1e-9)
 }
+
+// How far a filling's outline is from the point of its loop that it misses by most.
+fn shortfall(corners: [Point]) -> F64 {
+  outline = inside(corners).outline
+  border = sphere.in_short_steps(corners + [corners[0]])
+  border.map(point => distance_to(outline, point)).max() else pi
+}
+
+// A place on the half of the ball that's in view. Beyond the rim, a stroke follows the rim.
+fn in_view(place: Place) -> Point {
+  at(F64(place.latitude).clamp(-89.99, 89.99), F64(place.longitude).clamp(-89.99, 89.99))
+}
+
+test "a loop that's all in view is filled to within 4.1 degrees, and not round the back" (
+  places: [Place; 5],
+) {
+  corners = places.map(in_view)
+  expect shortfall(corners) <= 4.1.to_radians()
+  expect not covers([inside(corners)], -sphere.front)
+}
+
+test "a loop that's within 85 degrees of some point is filled right up to its line" (
+  middle: Place,
+  places: [Place; 5],
+) {
+  center = middle.point()
+  corners = places.map(place => {
+    heading = veer(sphere.across(center), center, F64(place.longitude).to_radians())
+    sphere.walk(center, heading, F64(min(90 - place.latitude, 85)).to_radians())
+  })
+
+  expect shortfall(corners) <= 1e-9
+}
