@@ -5,7 +5,8 @@ import math { pi, tau }
 import ./sphere { Motion, Point }
 
 // A patch stays within one half of the ball, so there's no doubt which side of it is the inside.
-pub const widest_spread = 1.5
+// What this lacks of a quarter turn is hidden under the line of even the finest pen.
+pub const widest_spread = 1.569
 
 // The outline ends where it began, and none of it is further than `spread` from the center.
 pub type Patch {
@@ -30,7 +31,8 @@ pub fn Patch.moved(self, motion: Motion) -> Patch {
 
 // Whether a point is in the patch, or within `slack` of it.
 pub fn Patch.touches(self, point: Point, slack: F64) -> Bool {
-  if sphere.distance(point, @center) > @spread + slack { return false }
+  away = sphere.distance(point, @center)
+  if away > @spread + slack { return false }
   var angle = 0.0
   for i in 1..@outline.size {
     (from, to) = (@outline[i - 1], @outline[i])
@@ -38,27 +40,60 @@ pub fn Patch.touches(self, point: Point, slack: F64) -> Bool {
     angle += point.dot(from.cross(to)).atan2(point.cross(from).dot(point.cross(to)))
   }
 
-  // Seen from inside, the outline goes all the way round.
-  angle.abs() > pi
+  // Seen from inside, the outline goes all the way round. It does from the opposite point too.
+  away <= @spread and angle.abs() > pi
 }
 
-// The area inside a loop. A loop that's too large is pulled in.
-pub fn inside(border: [Point]) -> Patch {
-  require not border.is_empty()
+// The area inside a loop. Any part of it that's too far from the middle is pulled in.
+pub fn inside(corners: [Point]) -> Patch {
+  require not corners.is_empty()
 
+  // Long steps are divided first, or pulling in two far corners would swing the edge between them.
+  way_back = sphere.in_short_steps([corners[0], corners[corners.size - 1]]).reversed()
+  border = sphere.in_short_steps(corners) + way_back[1..]
   center = middle_of(border)
-  var outline = border.map(point => pull_toward(center, point))
-  outline.push(outline[0])
+  outline = border.map(point => pull_toward(center, point))
   spread = outline.map(point => sphere.distance(center, point)).max() else 0.0
   Patch { outline: sphere.in_short_steps(outline), center, spread }
 }
 
-// Closes in on the center of the smallest circle round the points, by ever shorter moves toward
-// whichever is furthest.
+// The center of the smallest circle round the points. Only a few of them decide it, and those are
+// found by taking in whichever is furthest, until none is left outside.
 fn middle_of(points: [Point]) -> Point {
-  var sum = points[0]
-  for _ in 0..23 { sum += points.min_by(point => point.dot(sum)) else sum }
-  if sum.length() < 1e-6 { sphere.across(points[0]) } else { sphere.toward(sum) }
+  var outermost: List<Point> = [points[0]], middle = points[0]
+
+  // Only a line that winds all over the ball needs more rounds, and no circle would hold it.
+  for _ in 0..20 {
+    furthest = furthest_from(middle, points)
+    if middle.dot(furthest) > tightness(middle, outermost) - 1e-4 { break }
+    outermost.push(furthest)
+    middle = possible_middles(outermost).max_by(it => tightness(it, outermost))
+      else panic("two points have a middle")
+  }
+
+  middle
+}
+
+fn furthest_from(center: Point, points: [Point]) -> Point {
+  points.min_by(point => point.dot(center)) else panic("a loop has points")
+}
+
+// This is greater when a smaller circle round the center holds all the points.
+fn tightness(center: Point, points: [Point]) -> F64 { center.dot(furthest_from(center, points)) }
+
+// The smallest circle has two of the points at opposite sides, or else passes through three.
+fn possible_middles(points: [Point]) -> List<Point> {
+  var middles = List<Point>()
+  for i, a in points {
+    for j, b in points[..i] {
+      middles.push(sphere.halfway(a, b))
+      for c in points[..j] {
+        if (b - a).cross(c - a).normalize() is some(pole) { middles.extend([pole, -pole]) }
+      }
+    }
+  }
+
+  middles
 }
 
 fn pull_toward(center: Point, point: Point) -> Point {

@@ -74,23 +74,29 @@ fn in_view(place: Place) -> Point {
   at(F64(place.latitude).clamp(-89.99, 89.99), F64(place.longitude).clamp(-89.99, 89.99))
 }
 
-test "a loop that's all in view is filled to within 4.1 degrees, and not round the back" (
+// The finest pen covers 0.0024 to each side of its line.
+test "a loop that's all in view is filled as far as the pen's line, and not round the back" (
   places: [Place; 5],
 ) {
   corners = places.map(in_view)
-  expect shortfall(corners) <= 4.1.to_radians()
+  expect shortfall(corners) <= 0.002
   expect not covers([inside(corners)], -sphere.front)
 }
 
-test "a loop that's within 85 degrees of some point is filled right up to its line" (
+test "a loop that's within 89 degrees of some point is filled right up to its line" (
   middle: Place,
   places: [Place; 5],
 ) {
   center = middle.point()
   corners = places.map(place => {
     heading = veer(sphere.across(center), center, F64(place.longitude).to_radians())
-    sphere.walk(center, heading, F64(min(90 - place.latitude, 85)).to_radians())
+    sphere.walk(center, heading, F64(min(90 - place.latitude, 89)).to_radians())
   })
 
   expect shortfall(corners) <= 1e-9
+}
+
+test "the eraser finds a filling that reaches the rim, and nothing opposite it" {
+  filling = inside([at(0.0, 0.0), at(-30.0, -90.0), at(-30.0, 90.0), at(60.0, 90.0), at(90.0, 0.0)])
+  expect filling.touches(at(15.0, 89.5), 0.02) and not filling.touches(-at(15.0, 89.5), 0.02)
 }
