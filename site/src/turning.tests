@@ -104,3 +104,12 @@ test "the wheel zooms in, and Zoom out goes back" {
   tab.click("Zoom out")
   expect tab.is_disabled("Zoom out") and ink_at(tab, (0.0, 0.163)) == :snow
 }
+
+// The test's keyboard is American, so it types + with Shift.
+test "the + key zooms in, and - goes back" {
+  tab = open_still()
+  tab.press("+")
+  expect tab.is_enabled("Zoom out")
+  tab.press("-")
+  expect tab.is_disabled("Zoom out")
+}
