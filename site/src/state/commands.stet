@@ -25,8 +25,15 @@ pub table Command | label: Str         | keys: Str {
   cancel          | "Drop this stroke" | "escape"
 }
 
+pub fn for_help() -> List<shortcuts.Command<Command>> { Command.all.map(id => bound(id, id.keys)) }
+
+// Many keyboards type + with Shift, which makes it a different shortcut.
 pub fn with_keys() -> List<shortcuts.Command<Command>> {
-  Command.all.map(id => shortcuts.Command { id, label: id.label, keys: id.keys })
+  for_help() + [bound(:zoom_in, "shift+plus")]
+}
+
+fn bound(id: Command, keys: Str) -> shortcuts.Command<Command> {
+  shortcuts.Command { id, label: id.label, keys }
 }
 
 pub fn run(command: Command) {

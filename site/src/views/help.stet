@@ -20,7 +20,7 @@ pub view HelpButton() {
       </header>
       <div class="help-columns">
         <Tips/>
-        <shortcuts.Sheet commands={commands.with_keys()}/>
+        <shortcuts.Sheet commands={commands.for_help()}/>
       </div>
     </dialog.Dialog>
   }
