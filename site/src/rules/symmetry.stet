@@ -87,8 +87,9 @@ fn is_listed_once(motion: Motion, motions: [Motion]) -> Bool {
   motions.count(other => is_same_motion(other, motion)) == 1
 }
 
-const are_all_groups: Bool = motions_by_solid.all(motions => is_group(motions))
-  and turns_by_solid.all(turns => is_group(turns))
+const are_all_groups: Bool = Solid.all.all(solid => {
+  [true, false].all(has_mirrors => is_group(Symmetry { solid, has_mirrors }.motions()))
+})
 
 claim are_all_groups
 
