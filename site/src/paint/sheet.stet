@@ -11,7 +11,7 @@ const pencil = "#55505f"
 
 // The pen measures in millimeters, from the sheet's top left corner.
 pub fn whole(pen: Pen, plan: Plan, sheet: Sheet, strips: [Strip], paper: Color) {
-  // The strips cover the inner halves of these lines, so no pencil is left on the ball.
+  // The strips cover the inner halves of these lines, so cutting along one leaves no pencil.
   for i in sheet.first..sheet.end {
     middle = middle_of(i, plan, sheet)
     write(pen, "{i + 1}", middle.x, middle.y - plan.circumference() / 4.0 - 2.0, :center)
