@@ -49,3 +49,8 @@ pub fn ink_at(tab: BrowserTab, place: (F64, F64)) -> Color? {
 }
 
 pub fn tally(tab: BrowserTab) -> Text { tab.texts(css(".tally")).join("") }
+
+pub fn open_file(tab: BrowserTab, text: Str) {
+  tab.add_file("ball.json", "application/json", text.bytes)
+  tab.type(css("input[type=file]"), "ball.json")
+}

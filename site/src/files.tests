@@ -1,13 +1,8 @@
-import test_tabs { BrowserTab, css }
+import test_tabs { css }
 
-import ./driving { drag, ink_at, open_still, tally }
+import ./driving { drag, ink_at, open_file, open_still, tally }
 
 with test_tabs
-
-fn open_file(tab: BrowserTab, text: Str) {
-  tab.add_file("ball.json", "application/json", text.bytes)
-  tab.type(css("input[type=file]"), "ball.json")
-}
 
 test "a saved ball opens again, and Undo brings back the one that it replaced" {
   tab = open_still()
