@@ -118,8 +118,9 @@ h1 em { color: var(--gold) }
 .nib { width: 26px; height: 26px; stroke: rgb(255 255 255 / 0.4); stroke-width: 0.002 }
 
 .solids, .patterns { display: grid; grid-auto-flow: column; grid-auto-columns: minmax(0, 1fr); gap: 0.35rem }
+.earlier { display: grid; grid-template-columns: repeat(5, minmax(0, 1fr)); gap: 0.35rem }
 
-.solids button, .patterns button {
+.solids button, .patterns button, .earlier button {
   display: grid;
   justify-items: center;
   justify-content: center;
@@ -130,10 +131,12 @@ h1 em { color: var(--gold) }
   font-size: 0.78rem;
 }
 
-.solids button:hover, .patterns button:hover { background: var(--glass); color: var(--foreground) }
+.solids button:hover, .patterns button:hover, .earlier button:hover { background: var(--glass); color: var(--foreground) }
 .solids button[aria-pressed=true] { background: rgb(242 193 78 / 0.1); box-shadow: inset 0 0 0 1px; color: var(--gold) }
 .solids svg { width: 38px; height: 38px; fill: currentColor; stroke: currentColor; stroke-width: 0.05; stroke-linejoin: round }
 .patterns canvas { width: 64px; height: 64px }
+.earlier canvas { width: 52px; height: 52px }
+.earlier button { align-content: start; font-size: 0.7rem; text-align: center; white-space: normal }
 
 .swatches { display: grid; grid-template-columns: repeat(6, 1fr); gap: 0.45rem }
 
@@ -174,6 +177,12 @@ h1 em { color: var(--gold) }
 .steps { display: grid; gap: 0.6rem; margin: 0; padding-inline-start: 1.3rem; color: var(--muted-foreground) }
 .steps b { color: var(--foreground) }
 .steps ::marker { color: var(--gold) }
+
+/* Toasts keep clear of the panel, where they'd cover the earlier balls. */
+
+@media (width > 820px) {
+  .toasts { --toasts-inset: auto 22.5rem 3.2rem auto }
+}
 
 /* In a low window, the tools make two columns. */
 

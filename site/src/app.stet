@@ -1,17 +1,31 @@
 // A kaleidoscope on a ball, which unwraps into paper strips.
+import widgets/dialog
 import widgets/shortcuts
 import widgets/tabs
 import widgets/toasts
 import widgets/tooltips
 
+import ./rules/shelf
 import ./state/commands
+import ./state/earlier
 import ./state/hand
+import ./state/work
 import ./views/files { FileButtons }
 import ./views/help { HelpButton }
 import ./views/panel { Panel }
 import ./views/print { PrintPanel, Sheets }
 import ./views/scene { Scene }
 import ./views/unwrapping { Unwrapping }
+
+// A drawn ball is swapped for another only once it's among the earlier balls, or its maker agrees.
+claim before work.swap(gone, _) {
+  shelf.is_drawn(gone) returned false
+    or earlier.keep(gone) returned true
+    or dialog.confirm returned true
+}
+
+// Only an edit may go round that.
+claim never uses work.change_to except [work.add, work.erase, work.set_symmetry, work.set_paper]
 
 table Step | label: Str {
   draw     | "Draw"
@@ -69,6 +83,7 @@ view Page() {
         }
       </tabs.Panel>
     </main>
+    <dialog.ConfirmDialog/>
     <toasts.ToastList/>
     <tooltips.Tooltips/>
   </div>

@@ -28,7 +28,9 @@ test "Help lists the keys, which do nothing while it's open" {
 
 test "both steps fit a phone" {
   tab = open_still()
+  for name in ["Cube", "Starlight"] { tab.click(name) }
   tab.resize(340, 700)
+  expect tab.is_visible("Earlier balls")
   expect not tab.overflows_horizontally(css("html"))
   tab.click("Unwrap & print")
   expect not tab.overflows_horizontally(css("html"))

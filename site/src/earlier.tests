@@ -1,6 +1,9 @@
+import json
 import test_tabs { BrowserTab, css }
 
-import ./driving { drag, open_still, tally }
+import ./driving { drag, open_file, open_still, tally }
+import ./rules/design { Design }
+import ./rules/patterns { Pattern }
 
 with test_tabs
 
@@ -23,4 +26,138 @@ test "a replaced ball outlasts a reload" {
   expect tab.count(row) == 1
   tab.click("Undo")
   expect tally(tab) == "0 strokes, 0 copies"
+}
+
+// A ball of so many dots, which Clear then takes away.
+fn make_and_clear(tab: BrowserTab, dots: Int) {
+  for i in 0..dots { drag(tab, [(0.2, 0.1 * F64(i))]) }
+  tab.click("Clear")
+}
+
+// The row then has the balls with 6, 5, 4, 3 and 2 strokes.
+fn open_after_six() -> BrowserTab {
+  tab = open_still()
+  tab.click("Clear")
+  for dots in 1..=6 { make_and_clear(tab, dots) }
+  tab
+}
+
+fn captions(counts: [Int]) -> List<Text> { counts.map(it => it.with_noun("stroke", "strokes")) }
+
+test "a sixth ball pushes out the oldest, unless that's the one that was chosen" {
+  set_time_limit(2m)
+  tab = open_after_six()
+  second = open_still()
+  for it in [tab, second] { expect it.texts(row) == captions([6, 5, 4, 3, 2]) }
+  drag(tab, [(0.2, 0.0)])
+  tab.click("Earlier ball 5, 2 strokes")
+  expect tally(tab).starts_with("2 strokes")
+  for it in [tab, second] { expect it.texts(row) == captions([1, 6, 5, 4, 2]) }
+}
+
+test "a ball that's already there moves to the front, and Undo and Redo leave the row alone" {
+  set_time_limit(2m)
+  tab = open_after_six()
+  tab.click("Earlier ball 3, 4 strokes")
+  expect tab.texts(row) == captions([6, 5, 4, 3, 2])
+  tab.click("Porcelain")
+  for name in ["Undo", "Undo", "Redo", "Redo"] {
+    expect tab.texts(row) == captions([4, 6, 5, 3, 2])
+    tab.click(name)
+  }
+}
+
+test "the row is hidden until it has a ball, which a pattern isn't until it's been changed" {
+  tab = open_still()
+  for name in ["Poinsettia", "Porcelain", "Peppermint", "Starlight", "Clear", "Porcelain"] {
+    tab.click(name)
+    tab.reload()
+  }
+
+  expect not tab.is_visible("Earlier balls")
+  for name in ["Wine ball", "Clear"] { tab.click(name) }
+  expect tab.is_visible("Earlier balls") and tab.texts(row) == captions([9])
+}
+
+test "each picture shows its own ball" {
+  set_time_limit(2m)
+  tab = open_after_six()
+  tab.click("Jade ball")
+  make_and_clear(tab, 1)
+  colors = [1, 2].map(position => {
+    pixel = tab.color_at(css(".earlier button:nth-child({position}) canvas"), 26.0, 26.0)
+    (pixel.a, pixel.g > pixel.b)
+  })
+
+  expect colors == [(255, true), (255, false)]
+}
+
+test "a ball that can't be kept is replaced only if its maker agrees" {
+  tab = open_still()
+  make_my_dot(tab)
+  tab.set_storage_full(true)
+  tab.click("Starlight")
+  expect tab.has_text(css("dialog"), "can’t keep this ball")
+  tab.click("Cancel")
+  expect tally(tab) == "1 stroke, 48 copies"
+  tab.click("Starlight")
+  tab.click("Replace")
+  expect tally(tab) == "8 strokes, 792 copies" and tab.count(row) == 0
+  tab.click("Undo")
+  expect tally(tab) == "1 stroke, 48 copies"
+}
+
+test "strokes that the browser had no room for are asked about, and kept once it has" {
+  tab = open_still()
+  tab.click("Clear")
+  tab.set_storage_full(true)
+  drag(tab, [(0.0, 0.35)])
+  tab.click("Clear")
+  tab.click("Cancel")
+  expect tally(tab) == "1 stroke, 60 copies" and tab.is_enabled("Undo")
+  tab.set_storage_full(false)
+  tab.click("Clear")
+  expect tab.texts(row) == captions([1])
+}
+
+test "full storage brings no question about a ball that's in the row" {
+  set_time_limit(2m)
+  tab = open_after_six()
+  tab.click("Earlier ball 3, 4 strokes")
+  tab.set_storage_full(true)
+  tab.click("Starlight")
+  expect tally(tab) == "8 strokes, 792 copies" and tab.count(row) == 5
+}
+
+test "a file isn't said to be opened if the ball stays" {
+  tab = open_still()
+  make_my_dot(tab)
+  tab.set_storage_full(true)
+  open_file(tab, json.encode(Pattern.porcelain.design()))
+  tab.click("Cancel")
+  expect tally(tab) == "1 stroke, 48 copies" and tab.count(css(".toast")) == 0
+}
+
+fn two_strokes() -> Text {
+  ball = Pattern.porcelain.design()
+  json.encode(Design { ..ball, strokes: ball.strokes[..2] })
+}
+
+test "a tab that has missed another's work keeps that work, and the balls that it put by" {
+  tab = open_still()
+  tab.store(:local, "earlier/0", "\{\"serial\":7,\"ball\":{two_strokes()}}", is_heard: false)
+  tab.store(:local, "design", two_strokes().replace("snow", "pine"), is_heard: false)
+  tab.click("Poinsettia")
+  expect tab.texts(row) == captions([2, 2])
+}
+
+test "a yes doesn't cover what another tab drew while the question was open" {
+  tab = open_still()
+  make_my_dot(tab)
+  tab.set_storage_full(true)
+  tab.click("Starlight")
+  tab.set_storage_full(false)
+  tab.store(:local, "design", two_strokes(), is_heard: each(true, false))
+  tab.click("Replace")
+  expect tally(tab) == "8 strokes, 792 copies" and tab.texts(row) == captions([2])
 }

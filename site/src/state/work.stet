@@ -1,11 +1,14 @@
 // The design that's being worked on, which is kept in the browser, and its history.
 import storage
 import extra/undo { History }
+import widgets/dialog
 
 import ../rules/design { Color, Design, Stroke }
 import ../rules/mark
 import ../rules/patterns { Pattern }
+import ../rules/shelf
 import ../rules/symmetry { Symmetry }
+import ./earlier
 
 var history = History<Design>.new(max_steps: 200)
 
@@ -27,13 +30,51 @@ pub fn erase(position: Int) {
   change_to(Design { ..@design, strokes })
 }
 
-pub fn clear() { change_to(Design { ..@design, strokes: [] }) }
-
 pub fn set_symmetry(symmetry: Symmetry) { change_to(Design { ..@design, symmetry }) }
 
 pub fn set_paper(paper: Color) { change_to(Design { ..@design, paper }) }
 
-pub fn change_to(changed: Design) {
+pub action clear() {
+  restart if running
+
+  _ = await replace(Design { ..@design, strokes: [] })
+}
+
+// Puts another ball in this one's place, and this one among the earlier balls. Returns false if
+// there's no room for it there, and its maker won't give it up.
+pub fn replace(next: Design, is_earlier: Bool = false) -> Bool {
+  // This tab may have missed what another has drawn.
+  @saved.read_again()
+  ball = @design
+  if ball == next { return true }
+  chosen: Design? = if is_earlier { copy next } else { none }
+  if shelf.is_drawn(ball) and not earlier.keep(ball, chosen) {
+    if not await ask_to_give_up() { return false }
+
+    // The answer was about that ball, and not one that another tab has made of it since.
+    @saved.read_again()
+    if @design != ball { return await replace(next, is_earlier) }
+  }
+
+  swap(ball, next)
+  true
+}
+
+fn swap(ball: Design, next: Design) {
+  @history.record(ball)
+  @saved.set(next)
+}
+
+fn ask_to_give_up() -> Bool {
+  await dialog.confirm(
+    "Replace this ball without keeping it?",
+    detail: "The browser can’t keep this ball in Earlier balls. To keep it as a file, cancel and choose Save.",
+    accept: "Replace",
+    is_destructive: true,
+  )
+}
+
+fn change_to(changed: Design) {
   if changed == @design { return }
   @history.record(@design)
   @saved.set(changed)

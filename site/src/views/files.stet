@@ -34,8 +34,7 @@ action open(file: File) {
 
   text = await Files.read_text(file)
   if text is some(written) and json.try_decode<Design>(written) is some(opened) {
-    work.change_to(opened)
-    toasts.show("Opened {Files.name(file)}.")
+    if await work.replace(opened) { toasts.show("Opened {Files.name(file)}.") }
   } else {
     toasts.show("{Files.name(file)} isn’t a ball that this page saved.", kind: :error)
   }

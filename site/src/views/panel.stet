@@ -1,16 +1,17 @@
-// The choices beside the ball: its solid, the ink, the paper, and patterns to start from.
+// The choices beside the ball: its solid, the ink, the paper, and other balls to start from.
 import browser
 import vectors { vec2 }
 
 import ../paint/ball
 import ../paint/canvas
 import ../rules/camera { Camera }
-import ../rules/design { Color }
-import ../rules/mark
+import ../rules/design { Color, Design }
+import ../rules/mark { Mark }
 import ../rules/patterns { Pattern }
 import ../rules/solid { Solid }
 import ../rules/symmetry { Symmetry }
 import ../state/brush
+import ../state/earlier
 import ../state/work
 import ./solid_icon { SolidIcon }
 
@@ -23,6 +24,7 @@ pub view Panel() {
       <Swatches purpose="ball" chosen={work.design.paper} on.choose={work.set_paper(value)}/>
     </fieldset>
     <Patterns/>
+    if not earlier.row.is_empty() { <EarlierBalls/> }
   </aside>
 }
 
@@ -105,8 +107,11 @@ view Patterns() {
     <legend>"Start from"</legend>
     <div class="patterns">
       for pattern in Pattern.all {
-        <button class="plain" on.click={work.change_to(pattern.design())}>
-          <canvas aria-hidden="true" on.mount={paint_thumbnail(element, pattern)}></canvas>
+        <button class="plain" on.click={_ = await work.replace(pattern.design())}>
+          <canvas
+            aria-hidden="true"
+            on.mount={await paint_thumbnail(element, pattern.design())}
+          ></canvas>
           {pattern.label}
         </button>
       }
@@ -114,11 +119,48 @@ view Patterns() {
   </fieldset>
 }
 
-fn paint_thumbnail(thumbnail: HTMLCanvasElement, pattern: Pattern) {
+view EarlierBalls() {
+  <fieldset>
+    <legend>"Earlier balls"</legend>
+    <div class="earlier">
+      for position, (place, entry) in earlier.row key place {
+        strokes = entry.ball.strokes.size.with_noun("stroke", "strokes")
+        <button
+          class="plain"
+          aria-label="Earlier ball {position + 1}, {strokes}"
+          on.click={_ = await work.replace(entry.ball, is_earlier: true)}
+        >
+          <canvas
+            key={entry.serial}
+            aria-hidden="true"
+            on.mount={await paint_thumbnail(element, entry.ball)}
+          ></canvas>
+          {strokes}
+        </button>
+      }
+    </div>
+  </fieldset>
+}
+
+// A crowded ball is painted over several frames, so that a row of them doesn't hold up the page.
+const points_per_frame = 50_000
+
+fn paint_thumbnail(thumbnail: HTMLCanvasElement, design: Design) {
   camera = Camera { stage: vec2(64.0, 64.0), zoom: 1.1 }
   pen = canvas.cleared(thumbnail, camera.stage, 2.0) else return
   ball.aim(pen, camera)
-  ball.paper(pen, pattern.design().paper)
-  for it in mark.all_of(pattern.design()) { ball.ink(pen, camera, it) }
+  ball.paper(pen, design.paper)
+  var points = 0
+  for stroke in design.strokes {
+    if points > points_per_frame {
+      _ = await Window.next_frame()
+      points = 0
+    }
+
+    mark = Mark(stroke, design.symmetry)
+    ball.ink(pen, camera, mark)
+    points += mark.point_count()
+  }
+
   ball.light(pen)
 }

@@ -1,0 +1,35 @@
+// The balls that have been replaced, which are kept in the browser.
+import json
+import storage
+
+import ../rules/design { Design }
+import ../rules/shelf { Entry, Shelf, place_count }
+
+const prefix = "earlier/"
+
+var places = read_places()
+live other_tabs = storage.watch(prefix, on.outside_change: @places = read_places())
+
+pub live row = shelf.row_of(@places)
+
+fn key_of(place: Int) -> Text { "{prefix}{place}" }
+
+fn read_places() -> Shelf {
+  List.filled_by(place_count, place => {
+    json.try_decode<Entry>(try Storage.get(:local, key_of(place)))
+  })
+}
+
+// Puts a ball at the front of the row, without pushing out `chosen`. Returns whether the row has
+// it, which it may not if the browser has no room.
+pub fn keep(ball: Design, chosen: Design?) -> Bool {
+  claim if result {
+    Storage.set returned true or shelf.holds(ball: ball) returned true
+  }
+
+  stored = read_places()
+  place = shelf.place_for(stored, ball, chosen)
+  is_written = Storage.set(:local, key_of(place), json.encode(shelf.front_entry(stored, ball)))
+  @places = read_places()
+  is_written or shelf.holds(stored[place], ball)
+}
