@@ -1,0 +1,133 @@
+"""Works the built page in Chromium, by its DevTools protocol, for the scripts beside this."""
+import base64
+import contextlib
+import functools
+import http.server
+import json
+import os
+import pathlib
+import shutil
+import subprocess
+import sys
+import tempfile
+import threading
+import time
+
+
+class QuietHandler(http.server.SimpleHTTPRequestHandler):
+    def log_message(self, *args):
+        pass
+
+
+class Page:
+    def __init__(self, process):
+        self.process, self.unread, self.last_id, self.session = process, b"", 0, {}
+        target = self.send("Target.createTarget", url="about:blank")
+        self.session = self.send("Target.attachToTarget", flatten=True, **target)
+
+    def send(self, method, **params):
+        self.last_id += 1
+        request = {"id": self.last_id, "method": method, "params": params, **self.session}
+        self.process.stdin.write(json.dumps(request).encode() + b"\0")
+        self.process.stdin.flush()
+        while (reply := self.receive()).get("id") != self.last_id:
+            assert reply.get("method") != "Runtime.exceptionThrown", reply
+        assert "error" not in reply, (method, reply)
+        return reply["result"]
+
+    def receive(self):
+        while b"\0" not in self.unread:
+            more = self.process.stdout.read1()
+            assert more, "Chromium has stopped."
+            self.unread += more
+        message, self.unread = self.unread.split(b"\0", 1)
+        return json.loads(message)
+
+    def run(self, script):
+        reply = self.send("Runtime.evaluate", expression=script, awaitPromise=True, returnByValue=True)
+        assert "exceptionDetails" not in reply, (script, reply)
+        return reply["result"].get("value")
+
+    def settle(self):
+        self.run("new Promise(done => requestAnimationFrame(() => requestAnimationFrame(done)))")
+
+    def wait_until(self, condition):
+        while not self.run(f"Boolean({condition})"):
+            time.sleep(0.05)
+        self.settle()
+
+    def visit(self, address, saved):
+        """Opens the page in a browser that has kept just these values."""
+        self.send("Page.navigate", url=f"{address}/icon.svg")
+        self.wait_until("location.pathname == '/icon.svg'")
+        self.run("localStorage.clear()")
+        for key, value in saved.items():
+            self.run(f"localStorage.setItem('{key}', {json.dumps(json.dumps(value))})")
+        self.send("Page.navigate", url=address)
+        self.wait_until("document.querySelector('.stage')")
+
+    def middle_of(self, name):
+        """Where the control with this label is."""
+        return self.run(f"""(() => {{
+            const box = [...document.querySelectorAll("button, input")]
+                .find(it => (it.ariaLabel ?? (it.labels[0] ?? it).innerText.trim()) == "{name}")
+                .getBoundingClientRect()
+            return [box.x + box.width / 2, box.y + box.height / 2]
+        }})()""")
+
+    def point(self, action, place, kind="mouse"):
+        """The action is "Pressed", "Moved" or "Released", with the button down until the last."""
+        self.send(
+            "Input.dispatchMouseEvent",
+            type=f"mouse{action}",
+            x=place[0],
+            y=place[1],
+            button="left",
+            buttons=int(action != "Released"),
+            clickCount=1,
+            pointerType=kind,
+        )
+
+    def click(self, name, kind="mouse"):
+        place = self.middle_of(name)
+        self.point("Pressed", place, kind)
+        self.point("Released", place, kind)
+
+    def print_to_pdf(self):
+        return base64.b64decode(self.send("Page.printToPDF", preferCSSPageSize=True)["data"])
+
+
+@contextlib.contextmanager
+def open_page(**saved):
+    """Each argument is a value that the page finds in the browser's storage."""
+    chromium = os.environ.get("CHROME_PATH") or shutil.which("chromium")
+    if not chromium:
+        pathlib.Path(os.environ["SKIP_FILE"]).write_text("Chromium wasn't found.")
+        sys.exit()
+
+    with contextlib.ExitStack() as stack:
+        profile = stack.enter_context(tempfile.TemporaryDirectory(ignore_cleanup_errors=True))
+        handler = functools.partial(QuietHandler, directory=os.environ["SITE"])
+        server = stack.enter_context(http.server.ThreadingHTTPServer(("127.0.0.1", 0), handler))
+        threading.Thread(target=server.serve_forever, daemon=True).start()
+        stack.callback(server.shutdown)
+
+        # Chromium hears on descriptor 3 and answers on 4, and quits when they close.
+        command = ["sh", "-c", 'exec "$@" 3<&0 4>&1 </dev/null >/dev/null 2>&1', "sh", chromium]
+        command += ["--headless", "--no-sandbox", "--remote-debugging-pipe"]
+        command += ["--force-prefers-reduced-motion", f"--user-data-dir={profile}"]
+        pipes = {"stdin": subprocess.PIPE, "stdout": subprocess.PIPE}
+        process = stack.enter_context(subprocess.Popen(command, **pipes))
+        stack.callback(process.terminate)
+
+        # A page that hangs fails its script.
+        deadline = threading.Timer(480, process.kill)
+        deadline.start()
+        stack.callback(deadline.cancel)
+
+        page = Page(process)
+        page.send("Runtime.enable")
+        screen = {"width": 1280, "height": 800, "deviceScaleFactor": 1, "mobile": False}
+        page.send("Emulation.setDeviceMetricsOverride", **screen)
+        page.visit(f"http://127.0.0.1:{server.server_port}", saved)
+        yield page
