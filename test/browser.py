@@ -20,8 +20,9 @@ class QuietHandler(http.server.SimpleHTTPRequestHandler):
 
 
 class Page:
-    def __init__(self, process):
-        self.process, self.unread, self.last_id, self.session = process, b"", 0, {}
+    def __init__(self, process, address):
+        self.process, self.address = process, address
+        self.unread, self.last_id, self.session = b"", 0, {}
         target = self.send("Target.createTarget", url="about:blank")
         self.session = self.send("Target.attachToTarget", flatten=True, **target)
 
@@ -56,14 +57,14 @@ class Page:
             time.sleep(0.05)
         self.settle()
 
-    def visit(self, address, saved):
+    def visit(self, **saved):
         """Opens the page in a browser that has kept just these values."""
-        self.send("Page.navigate", url=f"{address}/icon.svg")
+        self.send("Page.navigate", url=f"{self.address}/icon.svg")
         self.wait_until("location.pathname == '/icon.svg'")
         self.run("localStorage.clear()")
         for key, value in saved.items():
             self.run(f"localStorage.setItem('{key}', {json.dumps(json.dumps(value))})")
-        self.send("Page.navigate", url=address)
+        self.send("Page.navigate", url=self.address)
         self.wait_until("document.querySelector('.stage')")
 
     def middle_of(self, name):
@@ -125,9 +126,9 @@ def open_page(**saved):
         deadline.start()
         stack.callback(deadline.cancel)
 
-        page = Page(process)
+        page = Page(process, f"http://127.0.0.1:{server.server_port}")
         page.send("Runtime.enable")
         screen = {"width": 1280, "height": 800, "deviceScaleFactor": 1, "mobile": False}
         page.send("Emulation.setDeviceMetricsOverride", **screen)
-        page.visit(f"http://127.0.0.1:{server.server_port}", saved)
+        page.visit(**saved)
         yield page
