@@ -22,9 +22,7 @@ class QuietHandler(http.server.SimpleHTTPRequestHandler):
 class Page:
     def __init__(self, process, address):
         self.process, self.address = process, address
-        self.unread, self.last_id, self.session = b"", 0, {}
-        target = self.send("Target.createTarget", url="about:blank")
-        self.session = self.send("Target.attachToTarget", flatten=True, **target)
+        self.unread, self.last_id, self.tab, self.session = b"", 0, None, {}
 
     def send(self, method, **params):
         self.last_id += 1
@@ -59,13 +57,25 @@ class Page:
 
     def visit(self, **saved):
         """Opens the page in a browser that has kept just these values."""
-        self.send("Page.navigate", url=f"{self.address}/icon.svg")
-        self.wait_until("location.pathname == '/icon.svg'")
+        if not self.tab:
+            self.open_tab("/icon.svg", "svg")
         self.run("localStorage.clear()")
         for key, value in saved.items():
             self.run(f"localStorage.setItem('{key}', {json.dumps(json.dumps(value))})")
-        self.send("Page.navigate", url=self.address)
-        self.wait_until("document.querySelector('.stage')")
+        self.open_tab("/", ".stage")
+
+    def open_tab(self, path, selector):
+        """Takes a new tab, since one that has navigated may not deliver the protocol's touches."""
+        self.session = {}
+        last, self.tab = self.tab, self.send("Target.createTarget", url="about:blank")
+        if last:
+            self.send("Target.closeTarget", **last)
+        self.session = self.send("Target.attachToTarget", flatten=True, **self.tab)
+        self.send("Runtime.enable")
+        screen = {"width": 1280, "height": 800, "deviceScaleFactor": 1, "mobile": False}
+        self.send("Emulation.setDeviceMetricsOverride", **screen)
+        self.send("Page.navigate", url=self.address + path)
+        self.wait_until(f"document.querySelector('{selector}')")
 
     def middle_of(self, name):
         """Where the control with this label is."""
@@ -127,8 +137,5 @@ def open_page(**saved):
         stack.callback(deadline.cancel)
 
         page = Page(process, f"http://127.0.0.1:{server.server_port}")
-        page.send("Runtime.enable")
-        screen = {"width": 1280, "height": 800, "deviceScaleFactor": 1, "mobile": False}
-        page.send("Emulation.setDeviceMetricsOverride", **screen)
         page.visit(**saved)
         yield page

@@ -50,13 +50,16 @@ def check_three_lines(page):
     perform(page, LINE)
     assert strokes(page) == [lines[0]] * 4, "The ball has turned."
 
+    # The tap comes first, since Chromium may take one that follows a flick for stopping it.
+    perform(page, [(1, action, page.middle_of("Undo")) for action in ["down", "up"]])
+    assert len(strokes(page)) == 3, "A finger can't press a button."
     perform(page, [(1, "down", palm), (1, "move", slid), (1, "up", slid)])
-    assert len(strokes(page)) == 5, "One finger doesn't draw."
+    assert len(strokes(page)) == 4, "One finger doesn't draw."
     before = picture(page)
     perform(page, [(1, "down", (400, 400)), (2, "down", (400, 500))])
     perform(page, [(1, "move", (500, 400)), (2, "move", (500, 500))])
     perform(page, [(1, "up", (500, 400)), (2, "up", (500, 500))])
-    assert len(strokes(page)) == 5 and picture(page) != before, "Two fingers don't turn the ball."
+    assert len(strokes(page)) == 4 and picture(page) != before, "Two fingers don't turn the ball."
 
 
 def with_hand(dice, alone, controls):
@@ -79,8 +82,8 @@ def with_hand(dice, alone, controls):
 
     # A device that takes a touch for a palm cancels it.
     if dice.random() < 0.25:
-        first = next(i for i, step in enumerate(steps) if step[0] != "stylus")
-        cut = dice.randint(first + 1, max(i for i, step in enumerate(steps) if step[0] != "stylus"))
+        touching = [i for i, step in enumerate(steps) if step[0] != "stylus"]
+        cut = dice.choice([i for i in touching if steps[i][1] == "up"])
         rest = [step for step in steps[cut:] if step[0] == "stylus"]
         steps = steps[:cut] + [(0, "cancel", None)] + rest
     return steps
@@ -89,7 +92,11 @@ def with_hand(dice, alone, controls):
 def outcome(page, tool, steps):
     page.visit()
     page.click(tool)
+
+    # The page hears of no more touches once the browser has taken one to scroll or zoom.
+    page.run("presses = 0; addEventListener('pointerdown', () => presses++, {capture: true})")
     perform(page, steps)
+    assert page.run("presses") == sum(step[1] == "down" for step in steps), "A press went astray."
     chosen = "[...document.querySelectorAll('[aria-pressed=true], :checked')]"
     return {
         "ball": page.run("localStorage.design"),
@@ -101,7 +108,7 @@ def outcome(page, tool, steps):
 
 
 def check_any_hand(page):
-    dice = random.Random(1)
+    dice = random.Random(2)
     page.visit()
     names = ["Clear", "Zoom in", "Cube", "Jade ink", "Fill", "Porcelain"]
     x, y = page.middle_of("Width")

@@ -9,6 +9,7 @@ import ./rules/shelf
 import ./state/commands
 import ./state/earlier
 import ./state/hand
+import ./state/palm
 import ./state/work
 import ./views/files { FileButtons }
 import ./views/help { HelpButton }
