@@ -11,7 +11,7 @@ import ./state/earlier
 import ./state/hand
 import ./state/palm
 import ./state/work
-import ./views/files { FileButtons }
+import ./views/files { FileButtons, UnreadableNotices }
 import ./views/help { HelpButton }
 import ./views/panel { Panel }
 import ./views/print { PrintPanel, Sheets }
@@ -85,6 +85,7 @@ view Page() {
       </tabs.Panel>
     </main>
     <dialog.ConfirmDialog/>
+    <UnreadableNotices/>
     <toasts.ToastList/>
     <tooltips.Tooltips/>
   </div>

@@ -54,3 +54,9 @@ pub fn open_file(tab: BrowserTab, text: Str) {
   tab.add_file("ball.json", "application/json", text.bytes)
   tab.type(css("input[type=file]"), "ball.json")
 }
+
+pub fn make_my_dot(tab: BrowserTab) {
+  for name in ["Clear", "Cube"] { tab.click(name) }
+  drag(tab, [(0.2, 0.394)])
+  expect tally(tab) == "1 stroke, 48 copies"
+}

@@ -1,19 +1,13 @@
 import json
 import test_tabs { BrowserTab, css }
 
-import ./driving { drag, open_file, open_still, tally }
+import ./driving { drag, make_my_dot, open_file, open_still, tally }
 import ./rules/design { Design }
 import ./rules/patterns { Pattern }
 
 with test_tabs
 
 const row: Text = css(".earlier button")
-
-fn make_my_dot(tab: BrowserTab) {
-  for name in ["Clear", "Cube"] { tab.click(name) }
-  drag(tab, [(0.2, 0.394)])
-  expect tally(tab) == "1 stroke, 48 copies"
-}
 
 test "a replaced ball outlasts a reload" {
   tab = open_still()

@@ -4,20 +4,26 @@ import storage
 
 import ../rules/design { Design }
 import ../rules/shelf { Entry, Shelf, place_count }
+import ./unreadable
 
 const prefix = "earlier/"
 
-var places = read_places()
+var places: Shelf = List.filled(place_count, none)
 live other_tabs = storage.watch(prefix, on.outside_change: @places = read_places())
 
 pub live row = shelf.row_of(@places)
 
+task load { @places = read_places() }
+
 fn key_of(place: Int) -> Text { "{prefix}{place}" }
 
-fn read_places() -> Shelf {
-  List.filled_by(place_count, place => {
-    json.try_decode<Entry>(try Storage.get(:local, key_of(place)))
-  })
+fn read_places() -> Shelf { List.filled_by(place_count, place => read_place(place)) }
+
+fn read_place(place: Int) -> Entry? {
+  text = try Storage.get(:local, key_of(place))
+  entry = json.try_decode<Entry>(text)
+  if entry is none { unreadable.report(:earlier, text) }
+  entry
 }
 
 // Puts a ball at the front of the row, without pushing out `chosen`. Returns whether the row has

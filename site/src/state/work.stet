@@ -9,16 +9,25 @@ import ../rules/patterns { Pattern }
 import ../rules/shelf
 import ../rules/symmetry { Symmetry }
 import ./earlier
+import ./unreadable
+
+const storage_key = "design"
 
 var history = History<Design>.new(max_steps: 200)
 
 // Undo mustn't take back what was drawn in another tab.
-live saved = storage.slot("design", Pattern.starlight.design(), on.outside_change: @history.clear())
+live saved = storage.slot(storage_key, Pattern.starlight.design(), on.outside_change: @history.clear())
 
 pub live design = @saved.value
 pub live marks = mark.all_of(@design)
 pub live can_undo = @history.can_undo()
 pub live can_redo = @history.can_redo()
+
+task report_unreadable {
+  run while @saved.is_unreadable
+
+  if Storage.get(:local, storage_key) is some(text) { unreadable.report(:current, text) }
+}
 
 pub fn add(stroke: Stroke) {
   change_to(Design { ..@design, strokes: @design.strokes + [stroke] })
