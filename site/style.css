@@ -167,6 +167,21 @@ h1 em { color: var(--gold) }
 .paper .preview { display: block; width: 100% }
 .paper .printout { display: none }
 
+.wait-notice {
+  position: fixed;
+  z-index: 1;
+  top: 40%;
+  left: calc(50% - 21.5rem / 2);
+  translate: -50% -50%;
+  margin: 0;
+  padding: 0.7rem 1.4rem;
+  border: 1px solid var(--hairline);
+  border-radius: 2rem;
+  background: var(--night);
+  color: var(--gold);
+  font-size: 1.1rem;
+}
+
 .panel form { display: grid; gap: 1.15rem }
 .panel p { margin: 0 }
 .panel form > button { width: 100%; height: 2.6rem }
@@ -211,6 +226,7 @@ h1 em { color: var(--gold) }
 
   .panel { border-top: 1px solid var(--hairline); border-inline-start: 0 }
   .swatches input { height: 2.4rem }
+  .wait-notice { left: 50% }
 }
 
 /* On paper there are only the sheets, at their true size. Every page is upright, since not all
@@ -220,7 +236,7 @@ h1 em { color: var(--gold) }
 
 @media print {
   .studio, .bench, .cutting-table, .sheets { display: block; height: auto; padding: 0; overflow: visible; background: none }
-  .studio > header, .panel, .toasts, .unwrapping, .paper .preview { display: none }
+  .studio > header, .panel, .toasts, .wait-notice, .unwrapping, .paper .preview { display: none }
   html, body { background: none }
 
   .paper { position: relative; width: var(--width); height: var(--height); margin: auto; padding: 0; box-shadow: none; contain: strict }

@@ -10,11 +10,12 @@ import ./state/commands
 import ./state/earlier
 import ./state/hand
 import ./state/palm
+import ./state/printing
 import ./state/work
 import ./views/files { FileButtons, UnreadableNotices }
 import ./views/help { HelpButton }
 import ./views/panel { Panel }
-import ./views/print { PrintPanel, Sheets }
+import ./views/print { PrintPanel, Sheets, WaitNotice }
 import ./views/scene { Scene }
 import ./views/unwrapping { Unwrapping }
 
@@ -38,14 +39,16 @@ var listener = shortcuts.Listener()
 
 fn go_to(chosen: Step) {
   hand.cancel()
+  if chosen == :draw { printing.hold() }
   @step = chosen
 }
 
-// The browser's own Print gives the strips too.
+// The browser's own Print gives the strips too, and it won't wait for them.
 task print_strips {
   loop {
     await Window.wait_for(["beforeprint"])
     go_to(:print)
+    printing.go_ahead()
   }
 }
 
@@ -78,7 +81,7 @@ view Page() {
             <Panel/>
           }
           :print => {
-            <section class="cutting-table"><Unwrapping/><Sheets/></section>
+            <section class="cutting-table"><WaitNotice/><Unwrapping/><Sheets/></section>
             <PrintPanel/>
           }
         }

@@ -119,6 +119,20 @@ test "printing from the drawing gives only the strips, at their true size" {
   expect not tab.is_visible(css("h1")) and not tab.is_visible(css(".panel"))
 }
 
+// A hidden tab has no frames, so its strips go on waiting.
+test "the browser's Print doesn't wait for the strips, and leaves out the notice" {
+  (drawing, printing) = (open_still(), open_still())
+  printing.click("Unwrap & print")
+  expect not printing.is_visible("Unwrapping…")
+  printing.hide()
+  for name in ["Clear", "Tetrahedron", "Mirrors"] { drawing.click(name) }
+  drag(drawing, [(0.2, 0.394)])
+  expect printing.is_visible("Unwrapping…")
+  printing.set_printing(true)
+  expect not printing.is_visible("Unwrapping…")
+  expect color_named(printout_at(printing, 138.5, 63.1)) == :rose
+}
+
 test "the ball opens out by itself, and the slider wraps it up again" {
   tab = open_tab("/")
   tab.set_frame_rate(10)

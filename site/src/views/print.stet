@@ -20,6 +20,20 @@ table Medium | dots_per_millimeter: F64 {
   printout   | 12.09
 }
 
+pub view WaitNotice() {
+  // The frame that has the notice has been sent to the screen once the next one begins.
+  task announce {
+    run while printing.is_waiting
+
+    for _ in 0..2 { _ = await Window.next_frame() }
+    printing.go_ahead()
+  }
+
+  <div role="status">
+    if printing.is_waiting { <p class="wait-notice">"Unwrapping…"</p> }
+  </div>
+}
+
 pub view Sheets() {
   live size = printing.plan.sheet_size()
 
@@ -36,7 +50,7 @@ view Picture(sheet: Sheet, medium: Medium) {
   var surface: HTMLCanvasElement? = none
 
   task paint {
-    run while @surface is not none
+    run while @surface is not none and not printing.is_waiting
     restart on sheet, printing.plan, work.design
 
     (width, height) = printing.plan.sheet_size()
@@ -72,7 +86,7 @@ pub view PrintPanel() {
   }
 
   <aside class="panel">
-    <form on.submit={Window.print()}>
+    <form on.submit={await until_painted(); Window.print()}>
       <fieldset>
         <legend>"Your ball " <span>"{@plan.circumference().to_fixed(0)} mm around"</span></legend>
         <label class="setting">
@@ -103,6 +117,12 @@ pub view PrintPanel() {
     </form>
     <Steps/>
   </aside>
+}
+
+// Print can be pressed hard on the heels of a change, as when both clicks came during a wait.
+fn until_painted() {
+  await until not printing.is_waiting
+  await next_draw()
 }
 
 view Steps() {

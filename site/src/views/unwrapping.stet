@@ -24,6 +24,7 @@ pub view Unwrapping() {
   task restock {
     restart on work.design, printing.plan.strip_count
 
+    await until not printing.is_waiting
     await next_draw()
     @stock = Stock(document.element("canvas#stock"), printing.strips, work.design.paper)
     paint()
