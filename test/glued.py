@@ -9,11 +9,10 @@ import collections
 import itertools
 import math
 
-from printer import print_to_pdf, streams
+from printer import MM_PER_POINT, print_to_pdf, streams, transformed
 
 PAPER, INK = (0x17, 0x24, 0x5A), (0xF4, 0xA3, 0xB4)
 DOT_RADIUS = 0.125
-MM_PER_POINT = 25.4 / 72
 
 Shape = collections.namedtuple("Shape", "color corners")
 Label = collections.namedtuple("Label", "glyphs place right up")
@@ -31,10 +30,6 @@ def dot_centers():
         if sum(a > b for a, b in itertools.combinations(weights, 2)) % 2 == 0:
             blend = [sum(w * part for w, part in zip(weights, axis)) for axis in zip(*corners)]
             yield tuple(part / math.hypot(*blend) for part in blend)
-
-
-def transformed(outer, a, b, c, d, e, f):
-    return lambda x, y: outer(a * x + c * y + e, b * x + d * y + f)
 
 
 def read_page(stream):

@@ -4,6 +4,8 @@ import zlib
 
 from browser import open_page
 
+MM_PER_POINT = 25.4 / 72
+
 
 def print_to_pdf(**saved):
     """Prints straight from the drawing, in a browser that has kept these values."""
@@ -14,3 +16,7 @@ def print_to_pdf(**saved):
 def streams(pdf):
     packed = re.findall(rb"/FlateDecode\n/Length \d+>> stream\n(.*?)endstream", pdf, re.S)
     return [zlib.decompress(stream) for stream in packed]
+
+
+def transformed(outer, a, b, c, d, e, f):
+    return lambda x, y: outer(a * x + c * y + e, b * x + d * y + f)

@@ -3,13 +3,17 @@
 
 A page test sees the sheets' layout, but not what the browser then does to a canvas on paper.
 """
+import math
 import re
 import sys
 
-from printer import print_to_pdf, streams
+from browser import open_page
+from printer import MM_PER_POINT, print_to_pdf, streams, transformed
 
 # Chromium lays a PDF out at 300 dots to the inch.
 DOTS_PER_MM = 300 / 25.4
+
+PENCIL = bytes([0x55, 0x50, 0x5F])
 
 
 def strip_diameters(pdf):
@@ -23,7 +27,49 @@ def strip_diameters(pdf):
     return found
 
 
-def main():
+def picture_size(pdf):
+    """The width and height on paper, in millimeters, of the one picture."""
+    page = next(stream for stream in streams(pdf) if b" Do\n" in stream[:2000])
+    place, stack = lambda x, y: complex(x, y) * MM_PER_POINT, []
+    for *words, operator in (line.split(" ") for line in page.decode().splitlines()):
+        if operator == "q":
+            stack.append(place)
+        elif operator == "Q":
+            place = stack.pop()
+        elif operator == "cm":
+            place = transformed(place, *map(float, words))
+        elif operator == "Do":
+            return abs(place(1, 0) - place(0, 0)), abs(place(0, 1) - place(0, 0))
+
+
+def dots_across(pdf, width, height):
+    """The equator is the longest unbroken run of dots, less the cutting line at its ends."""
+    colors, mask = (next(it for it in streams(pdf) if len(it) == width * height * n) for n in (3, 1))
+    run = max(re.finditer(rb"\xff+", mask), key=lambda it: it.end() - it.start())
+    inked = [i for i in range(*run.span()) if colors[3 * i : 3 * i + 3] != PENCIL]
+    return inked[-1] - inked[0] + 1
+
+
+def check_from_strips():
+    """Once the strips have been on the screen, Chromium may send their sheet as a picture."""
+    with open_page() as page:
+        page.click("Unwrap & print")
+        page.wait_until("document.querySelector('.printout')?.width > 300")
+        pdf = page.print_to_pdf()
+    assert pdf.count(b"/MediaBox") == 1, "The strips aren't on one page."
+
+    if picture := re.search(rb"/Subtype /Image\n/Width (\d+)\n/Height (\d+)", pdf):
+        width, height = map(int, picture.groups())
+        across, down = (dots / mm for dots, mm in zip((width, height), picture_size(pdf)))
+        assert min(across, down) >= DOTS_PER_MM, f"There are {across * 25.4:.0f} dots to the inch."
+        assert abs(across / down - 1) < 0.002, "The sheet is stretched."
+        equator = dots_across(pdf, width, height) / across
+    else:
+        equator = sum(math.pi * diameter / 12 for diameter, _ in strip_diameters(pdf))
+    assert abs(equator - 251.3) <= 0.5, f"The strips are {equator:.1f} mm across."
+
+
+def check_from_drawing():
     for diameter, sheets in [(80, 1), (100, 2), (150, 3)]:
         pdf = print_to_pdf(plan={"diameter": diameter, "strip_count": 12})
         pages, strips = pdf.count(b"/MediaBox"), strip_diameters(pdf)
@@ -32,4 +78,5 @@ def main():
             sys.exit(f"A ball of {diameter} mm took {pages} sheets, with strips for {strips}.")
 
 
-main()
+check_from_drawing()
+check_from_strips()
