@@ -236,7 +236,7 @@ h1 em { color: var(--gold) }
 
 @media print {
   .studio, .bench, .cutting-table, .sheets { display: block; height: auto; padding: 0; overflow: visible; background: none }
-  .studio > header, .panel, .toasts, .wait-notice, .unwrapping, .paper .preview { display: none }
+  .studio > header, .panel, .toasts, .confirm, .wait-notice, .unwrapping, .paper .preview { display: none }
   html, body { background: none }
 
   .paper { position: relative; width: var(--width); height: var(--height); margin: auto; padding: 0; box-shadow: none; contain: strict }

@@ -133,6 +133,16 @@ test "the browser's Print doesn't wait for the strips, and leaves out the notice
   expect color_named(printout_at(printing, 138.5, 63.1)) == :rose
 }
 
+test "a question that's open isn't printed" {
+  tab = open_still()
+  tab.click("Cube")
+  tab.set_storage_full(true)
+  tab.click("Clear")
+  expect tab.is_visible("Replace")
+  tab.set_printing(true)
+  expect not tab.is_visible("Replace")
+}
+
 test "the ball opens out by itself, and the slider wraps it up again" {
   tab = open_tab("/")
   tab.set_frame_rate(10)
