@@ -30,7 +30,10 @@ fn read_place(place: Int) -> Entry? {
 // it, which it may not if the browser has no room.
 pub fn keep(ball: Design, chosen: Design?) -> Bool {
   claim if result {
-    Storage.set returned true or shelf.holds(ball: ball) returned true
+    shelf.holds(ball: ball) returned true or any shelf.front_entry(_, kept) returned entry {
+      identical(kept, ball)
+        and any Storage.set(_, _, text) returned true { text == json.encode(entry) }
+    }
   }
 
   stored = read_places()

@@ -16,7 +16,8 @@ const storage_key = "design"
 var history = History<Design>.new(max_steps: 200)
 
 // Undo mustn't take back what was drawn in another tab.
-live saved = storage.slot(storage_key, Pattern.starlight.design(), on.outside_change: @history.clear())
+live saved =
+  storage.slot(storage_key, Pattern.starlight.design(), on.outside_change: @history.clear())
 
 pub live design = @saved.value
 pub live marks = mark.all_of(@design)

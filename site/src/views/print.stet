@@ -86,7 +86,12 @@ pub view PrintPanel() {
   }
 
   <aside class="panel">
-    <form on.submit={await until_painted(); Window.print()}>
+    <form
+      on.submit={
+        await until_painted()
+        Window.print()
+      }
+    >
       <fieldset>
         <legend>"Your ball " <span>"{@plan.circumference().to_fixed(0)} mm around"</span></legend>
         <label class="setting">
