@@ -91,8 +91,8 @@ fn change_to(changed: Design) {
 }
 
 pub fn undo() {
-  var earlier = copy @design
-  if @history.undo(edit earlier) { @saved.set(earlier) }
+  var previous = copy @design
+  if @history.undo(edit previous) { @saved.set(previous) }
 }
 
 pub fn redo() {
