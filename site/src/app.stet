@@ -39,7 +39,11 @@ var listener = shortcuts.Listener()
 
 fn go_to(chosen: Step) {
   hand.cancel()
-  if chosen == :draw { printing.hold() }
+  if chosen == :draw {
+    printing.hold()
+    printing.forget_typing()
+  }
+
   @step = chosen
 }
 

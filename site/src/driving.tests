@@ -60,3 +60,10 @@ pub fn make_my_dot(tab: BrowserTab) {
   drag(tab, [(0.2, 0.394)])
   expect tally(tab) == "1 stroke, 48 copies"
 }
+
+// The color of a sideways sheet's preview, at so many millimeters from its top left corner.
+pub fn sheet_at(tab: BrowserTab, x: F64, y: F64, sheet: Int = 1) -> TestColor {
+  preview = css(".paper:nth-child({sheet}) .preview")
+  scale = tab.bounding_box(preview).width / 256.0
+  tab.color_at(preview, x * scale, y * scale)
+}

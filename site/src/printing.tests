@@ -1,17 +1,10 @@
 import test_tabs { BrowserTab, TestColor, css, open_tab, role, wait }
 
-import ./driving { color_named, drag, open_still }
+import ./driving { color_named, drag, open_still, sheet_at }
 
 with test_tabs
 
 const pixels_per_millimeter = 96.0 / 25.4
-
-// The color of a sideways sheet's preview, at so many millimeters from its top left corner.
-fn sheet_at(tab: BrowserTab, x: F64, y: F64, sheet: Int = 1) -> TestColor {
-  preview = css(".paper:nth-child({sheet}) .preview")
-  scale = tab.bounding_box(preview).width / 256.0
-  tab.color_at(preview, x * scale, y * scale)
-}
 
 // The dot is at 39.9 degrees north and 15.1 east, which is in the middle of the seventh strip. The
 // front of the ball is printed at (128, 91), and a degree is 0.698 mm.

@@ -4,7 +4,8 @@ import vectors { Vec2, vec2 }
 
 import ../rules/design { Color }
 import ../rules/gores { Flat, Strip, StripCount }
-import ../rules/sheets { Plan, Sheet, foot_room, head_room }
+import ../rules/plan { Plan }
+import ../rules/sheets { Sheet, foot_room, head_room }
 import ./canvas { Pen }
 
 const pencil = "#55505f"
@@ -14,7 +15,7 @@ pub fn whole(pen: Pen, plan: Plan, sheet: Sheet, strips: [Strip], paper: Color) 
   // The strips cover the inner halves of these lines, so cutting along one leaves no pencil.
   for i in sheet.first..sheet.end {
     middle = middle_of(i, plan, sheet)
-    write(pen, "{i + 1}", middle.x, middle.y - plan.circumference() / 4.0 - 2.0, :center)
+    write(pen, "{i + 1}", middle.x, middle.y - plan.size.circumference() / 4.0 - 2.0, :center)
     on_strip(pen, middle, plan, () => cutting_line(pen, plan))
   }
 
@@ -27,16 +28,16 @@ pub fn whole(pen: Pen, plan: Plan, sheet: Sheet, strips: [Strip], paper: Color) 
     )
   }
 
-  (width, height) = plan.sheet_size()
+  (width, height) = sheets.size_for(plan.size)
   write(pen, caption(plan, sheet), 1.0, F64(height - 2), :left)
   ruler(pen, F64(width - 51), F64(height - 2))
 }
 
 fn middle_of(position: Int, plan: Plan, sheet: Sheet) -> Vec2<F64> {
-  (width, height) = plan.sheet_size()
+  (width, height) = sheets.size_for(plan.size)
   from_center = F64(position) - F64(sheet.first + sheet.end - 1) / 2.0
   vec2(
-    F64(width) / 2.0 + from_center * plan.circumference() / F64(plan.strip_count),
+    F64(width) / 2.0 + from_center * plan.size.circumference() / F64(plan.strip_count),
     F64(head_room + height - foot_room) / 2.0,
   )
 }
@@ -44,7 +45,7 @@ fn middle_of(position: Int, plan: Plan, sheet: Sheet) -> Vec2<F64> {
 fn on_strip(pen: Pen, middle: Vec2<F64>, plan: Plan, paint: fn()) {
   pen.save()
   pen.translate(middle.x, middle.y)
-  pen.scale(plan.radius(), -plan.radius())
+  pen.scale(plan.size.radius(), -plan.size.radius())
   paint()
   pen.restore()
 }
@@ -56,7 +57,7 @@ pub fn caption(plan: Plan, sheet: Sheet) -> Text {
     "Strips {sheet.first + 1} to {sheet.end}"
   }
 
-  "{which} of {plan.strip_count}, for a ball {plan.diameter} mm across"
+  "{which} of {plan.strip_count}, for a ball {plan.size.label()}"
 }
 
 // The pen measures from the strip's middle, in radii of the ball, with y going up.
@@ -73,7 +74,7 @@ pub fn strip(pen: Pen, inked: Strip, count: StripCount, background: Str) {
 
 fn cutting_line(pen: Pen, plan: Plan) {
   pen.stroke_style = pencil
-  pen.line_width = 0.3 / plan.radius()
+  pen.line_width = 0.3 / plan.size.radius()
   pen.line_join = :round
   trace_loops(pen, [gores.border(plan.strip_count)])
   pen.stroke()

@@ -1,10 +1,5 @@
 // Shares the strips out among sheets of paper, at their true size. Lengths are in millimeters.
-import json { Json }
-import math { pi }
-
-import ./gores { StripCount }
-
-pub type Diameter = Int where 30 <= it <= 150
+import ./plan { BallSize, Plan }
 
 // This much of a sheet can be printed on, whether it's A4 or US Letter.
 pub const long_side = 256
@@ -17,40 +12,42 @@ pub const foot_room = 12
 // A sheet has the strips from `first` up to, but not including, `end`.
 pub data Sheet { key first: Int, end: Int }
 
-pub data Plan { diameter: Diameter = 80, strip_count: StripCount = 12 }
-
-Plan is Json
-
-pub fn Plan.radius(self) -> F64 { F64(@diameter) / 2.0 }
-
-pub fn Plan.circumference(self) -> F64 { pi * F64(@diameter) }
+// The way round in microns, or a little more, since pi is under 3.142.
+fn girth(size: BallSize) -> Int {
+  match size {
+    :across(diameter) => 3142 * diameter
+    :around(way_round) => 1000 * way_round
+  }
+}
 
 // The width and height of each sheet. It lies on its side unless the strips are too long for that.
-pub fn Plan.sheet_size(self) -> (Int, Int) {
+pub fn size_for(size: BallSize) -> (Int, Int) {
   // It fits inside margins of 10 mm on A4, which is 210 wide, and on Letter, which is 279 long.
   claim min(result.0, result.1) <= 210 - 20 and max(result.0, result.1) <= 279 - 20
 
-  // A strip reaches halfway round the ball, and pi is under 3.142.
-  claim 3142 * @diameter <= 2 * 1000 * (result.1 - head_room - foot_room)
+  // A strip reaches halfway round the ball.
+  claim girth(size) <= 2 * 1000 * (result.1 - head_room - foot_room)
 
-  if @diameter <= 108 { (long_side, short_side) } else { (short_side, long_side) }
+  if girth(size) <= 340_000 { (long_side, short_side) } else { (short_side, long_side) }
 }
 
-pub fn Plan.sheets(self) -> List<Sheet> {
+pub fn all_for(chosen: Plan) -> List<Sheet> {
   // Every strip is printed once, in order.
-  claim result.size > 0 and result[0].first == 0 and result[result.size - 1].end == @strip_count
+  claim result.size > 0 and result[0].first == 0
+  claim result[result.size - 1].end == chosen.strip_count
   claim every i in 1..result.size { result[i].first == result[i - 1].end }
 
   // No sheet is blank, and none has more than fits across it.
   claim every sheet in result { sheet.first < sheet.end }
   claim every sheet in result {
-    (sheet.end - sheet.first) * 3142 * @diameter <= 1000 * @sheet_size().0 * @strip_count
+    (sheet.end - sheet.first) * girth(chosen.size)
+      <= 1000 * size_for(chosen.size).0 * chosen.strip_count
   }
 
-  per_sheet = 1000 * @sheet_size().0 * @strip_count / (3142 * @diameter)
+  per_sheet = 1000 * size_for(chosen.size).0 * chosen.strip_count / girth(chosen.size)
   var sheets = List<Sheet>(), first = 0
-  while first < @strip_count {
-    end = min(first + per_sheet, @strip_count)
+  while first < chosen.strip_count {
+    end = min(first + per_sheet, chosen.strip_count)
     sheets.push(Sheet { first, end })
     first = end
   }
@@ -58,5 +55,5 @@ pub fn Plan.sheets(self) -> List<Sheet> {
   sheets
 }
 
-expect Plan {}.sheets() == [Sheet { first: 0, end: 12 }]
-expect Plan { diameter: 150 }.sheets().map(sheet => sheet.end) == [4, 8, 12]
+expect all_for(Plan {}) == [Sheet { first: 0, end: 12 }]
+expect all_for(Plan { size: :across(150) }).map(sheet => sheet.end) == [4, 8, 12]

@@ -2,15 +2,20 @@
 import storage
 
 import ../rules/design { Design }
+import ../rules/entries { Entries, Measure }
 import ../rules/gores { StripCount }
-import ../rules/sheets { Diameter, Plan }
+import ../rules/plan { Plan }
 import ./work
 
-live saved = storage.slot("plan", Plan {})
+live saved = storage.slot("plan", Plan {}, on.outside_change: forget_typing())
 
 pub live plan = @saved.value
 
-// The diameter only scales the strips, so they needn't be cut again when it changes.
+// The fields show the plan until something is typed in them.
+var typed: Entries? = none
+pub live fields = @typed else Entries.of(@plan)
+
+// The size only scales the strips, so they needn't be cut again when it changes.
 live strip_count: StripCount = @plan.strip_count
 pub live strips = gores.unwrap(work.marks, @strip_count)
 
@@ -23,6 +28,36 @@ pub fn hold() { @cleared = none }
 
 pub fn go_ahead() { @cleared = (work.design, @plan) }
 
-pub fn set_diameter(diameter: Diameter) { @saved.change(it => it.diameter = diameter) }
+pub fn forget_typing() {
+  @typed = none
+  @typing = none
+}
+
+pub fn type_size(measure: Measure, size: Str, event: TextEvent) {
+  enter(Entries { ..@fields, measure, size }, goes_on(event, size))
+}
+
+// What the plan had when this number was begun, and when its last key came.
+var typing: (Entries, Moment)? = none
+const longest_pause = 2s
+
+// Each key is taken at once, so 254.5 passes through 254. If a number ends up refused, those that
+// it passed through are taken back.
+fn enter(next: Entries, is_same_number: Bool) {
+  now = Clock.now()
+  before = match @typing {
+    some((begun, last_key)) if is_same_number and now - last_key < longest_pause => copy begun
+    else => Entries.of(@plan)
+  }
+
+  @typing = (before, now)
+  @typed = next
+  @saved.change(it => it = next.applied_to(before.applied_to(it)))
+}
+
+// Whether a key changed part of what was in a field. Its arrows, or typing over it all, don't.
+fn goes_on(event: TextEvent, text: Str) -> Bool {
+  event.input_type.starts_with("delete") or (event.input_type == "insertText" and event.text != text)
+}
 
 pub fn set_strip_count(count: StripCount) { @saved.change(it => it.strip_count = count) }

@@ -5,12 +5,13 @@ import vectors { vec2 }
 
 import ../paint/canvas
 import ../paint/sheet { caption, whole }
+import ../rules/entries { Measure }
 import ../rules/gores { StripCount }
-import ../rules/sheets { Diameter, Sheet }
+import ../rules/sheets { Sheet }
 import ../state/printing
 import ../state/work
 
-const strip_counts: List<StripCount> = [8, 12, 16, 24]
+const strip_counts: List<StripCount> = [8, 10, 12, 16, 20, 24]
 
 // A printout has about 300 dots to the inch, which would look ragged if shrunk for the screen.
 // Chromium rounds a printed canvas's scale down to a 64th, which at exactly 300 would make the
@@ -35,10 +36,10 @@ pub view WaitNotice() {
 }
 
 pub view Sheets() {
-  live size = printing.plan.sheet_size()
+  live size = sheets.size_for(printing.plan.size)
 
   <div class="sheets" style.--width="{@size.0}mm" style.--height="{@size.1}mm">
-    for sheet in printing.plan.sheets() {
+    for sheet in sheets.all_for(printing.plan) {
       <div class="paper" class.sideways={@size.0 > @size.1}>
         for medium in Medium.all { <Picture sheet={sheet} medium={medium}/> }
       </div>
@@ -53,7 +54,7 @@ view Picture(sheet: Sheet, medium: Medium) {
     run while @surface is not none and not printing.is_waiting
     restart on sheet, printing.plan, work.design
 
-    (width, height) = printing.plan.sheet_size()
+    (width, height) = sheets.size_for(printing.plan.size)
     element = @surface else return
     pen = canvas.cleared(element, vec2(F64(width), F64(height)), medium.dots_per_millimeter)
       else return
@@ -69,21 +70,7 @@ view Picture(sheet: Sheet, medium: Medium) {
 }
 
 pub view PrintPanel() {
-  var typed: Diameter? = printing.plan.diameter
   live plan = printing.plan
-
-  task save_typed {
-    restart on @typed
-
-    if @typed is some(diameter) and diameter != @plan.diameter { printing.set_diameter(diameter) }
-  }
-
-  // Another tab can change the diameter too.
-  task show_saved {
-    restart on @plan.diameter
-
-    @typed = @plan.diameter
-  }
 
   <aside class="panel">
     <form
@@ -92,16 +79,7 @@ pub view PrintPanel() {
         Window.print()
       }
     >
-      <fieldset>
-        <legend>"Your ball " <span>"{@plan.circumference().to_fixed(0)} mm around"</span></legend>
-        <label class="setting">
-          "Diameter in mm"
-          <input type="number" min="30" max="150" value={edit @typed}/>
-        </label>
-        if @typed is none {
-          <p class="danger" role="alert">"Enter a whole number from 30 to 150."</p>
-        }
-      </fieldset>
+      <SizeChoice/>
       <fieldset>
         <legend>"Strips " <span>"More of them lie flatter"</span></legend>
         <div class="segmented">
@@ -116,12 +94,51 @@ pub view PrintPanel() {
           }
         </div>
       </fieldset>
-      <button class="primary" disabled={@typed is none}>
-        <Icon name={icons.printer}/>"Print {@plan.sheets().size.with_noun("sheet", "sheets")}"
+      <button class="primary" disabled={not printing.fields.are_taken()}>
+        <Icon name={icons.printer}/>
+        "Print {sheets.all_for(@plan).size.with_noun("sheet", "sheets")}"
       </button>
     </form>
     <Steps/>
   </aside>
+}
+
+// The measure that was given is in its field. The other field is empty, and hints at its value.
+view SizeChoice() {
+  live size = printing.plan.size
+  live fields = printing.fields
+  live across = (2.0 * @size.radius()).to_fixed(1)
+  live around = @size.circumference().to_fixed(0)
+
+  <fieldset>
+    <legend>
+      "Your ball "
+      <span>
+        if @size is :across(_) { "{@around} mm around" } else { "{@across} mm across" }
+      </span>
+    </legend>
+    for measure in Measure.all {
+      is_given = measure == @fields.measure
+      <label class="setting">
+        {measure.label}
+        <input
+          type="number"
+          min={measure.least}
+          max={measure.most}
+          placeholder={if measure == :diameter { @across } else { @around }}
+          value={if is_given { @fields.size } else { "" }}
+          on.input={printing.type_size(measure, value, event)}
+        />
+      </label>
+      if is_given and @fields.ball_size() is none {
+        <Refusal>"Enter a whole number from {measure.least} to {measure.most}."</Refusal>
+      }
+    }
+  </fieldset>
+}
+
+view Refusal(children: view()) {
+  <p class="danger" role="alert">children()</p>
 }
 
 // Print can be pressed hard on the heels of a change, as when both clicks came during a wait.

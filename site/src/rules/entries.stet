@@ -1,0 +1,33 @@
+// What's typed in the fields of Unwrap & print, which may not make a plan yet.
+import ./plan { BallSize, Diameter, Plan, WayRound }
+
+pub table Measure | label: Str        | least: Int | most: Int {
+  diameter        | "Diameter in mm"  | 30         | 150
+  way_round       | "Way round in mm" | 95         | 471
+}
+
+pub data Entries { measure: Measure, size: Text }
+
+pub fn Entries.of(chosen: Plan) -> Entries {
+  (measure, size) = match chosen.size {
+    :across(diameter) => (Measure.diameter, Int(diameter))
+    :around(way_round) => (Measure.way_round, Int(way_round))
+  }
+
+  Entries { measure, size: "{size}" }
+}
+
+pub fn Entries.ball_size(self) -> BallSize? {
+  number = try @size.to_int()
+  match @measure {
+    :diameter => :across(try Diameter.of(number))
+    :way_round => :around(try WayRound.of(number))
+  }
+}
+
+pub fn Entries.are_taken(self) -> Bool { @ball_size() is not none }
+
+// An entry that's refused leaves its part of the plan as it was.
+pub fn Entries.applied_to(self, before: Plan) -> Plan {
+  Plan { ..before, size: @ball_size() else before.size }
+}
