@@ -3,19 +3,14 @@
 
 It goes only by what's on the paper: a strip's number says where it goes, and which end is up. The
 dots aren't their own mirror image, so a flipped, shuffled or misnumbered sheet doesn't pass.
-A place on paper is a complex number, in millimeters, with the imaginary axis going up the page.
 """
-import collections
 import itertools
 import math
 
-from printer import MM_PER_POINT, print_to_pdf, streams, transformed
+from printer import joined_strips, print_to_pdf
 
-PAPER, INK = (0x17, 0x24, 0x5A), (0xF4, 0xA3, 0xB4)
+INK = (0xF4, 0xA3, 0xB4)
 DOT_RADIUS = 0.125
-
-Shape = collections.namedtuple("Shape", "color corners")
-Label = collections.namedtuple("Label", "glyphs place right up")
 
 
 def at(latitude, longitude):
@@ -32,49 +27,13 @@ def dot_centers():
             yield tuple(part / math.hypot(*blend) for part in blend)
 
 
-def read_page(stream):
-    """The filled shapes and the runs of text."""
-    shapes, labels, stack, corners = [], [], [], []
-    place, color = lambda x, y: complex(x, y) * MM_PER_POINT, None
-    for line in stream.decode("latin-1").splitlines():
-        *words, operator = line.split(" ")
-        if operator == "q":
-            stack.append((place, color))
-        elif operator == "Q":
-            place, color = stack.pop()
-        elif operator == "cm":
-            place = transformed(place, *map(float, words))
-        elif operator == "rg":
-            color = tuple(round(float(word) * 255) for word in words[-3:])
-        elif operator in ("m", "l"):
-            corners.append(place(*map(float, words)))
-        elif operator in ("f", "S", "n"):
-            if operator == "f" and corners:
-                shapes.append(Shape(color, corners))
-            corners = []
-        elif operator == "Tm":
-            text = transformed(place, *map(float, words))
-            labels.append(Label([], text(0, 0), text(1, 0) - text(0, 0), text(0, 1) - text(0, 0)))
-        elif operator == "Tj":
-            code = words[-1].strip("<>")
-            labels[-1].glyphs.extend(int(code[i : i + 4], 16) for i in range(0, len(code), 4))
-    return shapes, labels
-
-
 def cut_out(pdf, radius, count):
     """Each strip's label, and its ink's corners in radii from its middle, with the label on top."""
-    for shapes, labels in (read_page(stream) for stream in streams(pdf) if b" Tj\n" in stream):
-        ink = [corner for shape in shapes if shape.color == INK for corner in shape.corners]
-        for border in (shape.corners for shape in shapes if shape.color == PAPER):
-            tips = max(itertools.combinations(border, 2), key=lambda pair: abs(pair[0] - pair[1]))
-            middle = sum(tips) / 2
-            pairs = itertools.product(tips, labels)
-            top, label = min(pairs, key=lambda pair: abs(pair[0] - pair[1].place))
-            right = (top - middle) / abs(top - middle) / 1j
-            is_upright = (label.right / right).real > 0.99 and (label.up / right).imag > 0.99
-            assert is_upright, "A strip's number is flipped or turned."
-            places = ((corner - middle) / right / radius for corner in ink)
-            yield label, [place for place in places if abs(place.real) < math.pi / count]
+    for strip in joined_strips(pdf):
+        ink = [corner for shape in strip.shapes if shape.color == INK for corner in shape.corners]
+        right = strip.label.right / abs(strip.label.right)
+        places = ((corner - strip.middle) / right / radius for corner in ink)
+        yield strip.label, [place for place in places if abs(place.real) < math.pi / count]
 
 
 def check(diameter, count):

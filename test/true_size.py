@@ -8,7 +8,7 @@ import re
 import sys
 
 from browser import open_page
-from printer import MM_PER_POINT, print_to_pdf, streams, transformed
+from printer import MM_PER_POINT, joined_strips, print_to_pdf, streams, transformed
 
 # Chromium lays a PDF out at 300 dots to the inch.
 DOTS_PER_MM = 300 / 25.4
@@ -16,15 +16,9 @@ DOTS_PER_MM = 300 / 25.4
 PENCIL = bytes([0x55, 0x50, 0x5F])
 
 
-def strip_diameters(pdf):
-    """A strip is drawn in radii of the ball, so its transform gives the size that it's printed at."""
-    found = []
-    for stream in streams(pdf):
-        for transform in set(re.findall(rb"^([-.\d ]+) cm$", stream, re.M)):
-            a, b, c, d, _, _ = (abs(float(part)) * 2 / DOTS_PER_MM for part in transform.split())
-            if a + b > 10:
-                found.append((a + b, c + d))
-    return found
+def strip_diameters(pdf, count=12):
+    """The size of ball that each strip fits, going by its width and by its length."""
+    return [(it.width * count / math.pi, it.length * 2 / math.pi) for it in joined_strips(pdf)]
 
 
 def picture_size(pdf):

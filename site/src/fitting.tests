@@ -1,7 +1,7 @@
 // The settings that fit the strips to a real bauble. Each piece is measured on its sheet's preview.
-import test_tabs { BrowserTab, css, role, wait }
+import test_tabs { BrowserTab, TestColor, css, role, wait }
 
-import ./driving { open_still, sheet_at }
+import ./driving { color_named, open_still, sheet_at }
 
 with test_tabs
 
@@ -80,4 +80,25 @@ test "the fields follow another tab" {
   other.click("20")
   expect tab.value("Way round in mm") == "200" and tab.value("Diameter in mm") == ""
   expect has_sheet(tab, "Strips 1 to 20 of 20, for a ball 200 mm around")
+}
+
+// The seams are 20.944 mm apart from x = 2.336, and the equator is at y = 91.
+fn colors_on_seams(tab: BrowserTab, asides: [F64]) -> List<TestColor> {
+  var seen = List<TestColor>()
+  for seam in 1..12 {
+    for up in [-6.0, -3.0, 0.0, 4.5, 6.0] {
+      for aside in asides {
+        seen.push(sheet_at(tab, 2.336 + 20.944 * F64(seam) + aside, 91.0 - up))
+      }
+    }
+  }
+
+  seen
+}
+
+test "a bare ball's joined strips have only its own color between them, near the equator" {
+  tab = open_still()
+  for name in ["Clear", "Unwrap & print"] { tab.click(name) }
+  expect colors_on_seams(tab, [-0.1, 0.1]).all(it => it.a == 255 and color_named(it) == :midnight)
+  expect sheet_at(tab, 23.28, 91.0 - 20.0).a == 0
 }

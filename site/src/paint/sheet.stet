@@ -2,8 +2,9 @@
 import browser
 import vectors { Vec2, vec2 }
 
+import ../rules/cutouts { Cutout }
 import ../rules/design { Color }
-import ../rules/gores { Flat, Strip, StripCount }
+import ../rules/gores { Blot, Flat, Strip, StripCount }
 import ../rules/plan { Plan }
 import ../rules/sheets { Sheet, foot_room, head_room }
 import ./canvas { Pen }
@@ -11,42 +12,30 @@ import ./canvas { Pen }
 const pencil = "#55505f"
 
 // The pen measures in millimeters, from the sheet's top left corner.
-pub fn whole(pen: Pen, plan: Plan, sheet: Sheet, strips: [Strip], paper: Color) {
-  // The strips cover the inner halves of these lines, so cutting along one leaves no pencil.
-  for i in sheet.first..sheet.end {
-    middle = middle_of(i, plan, sheet)
-    write(pen, "{i + 1}", middle.x, middle.y - plan.size.circumference() / 4.0 - 2.0, :center)
-    on_strip(pen, middle, plan, () => cutting_line(pen, plan))
-  }
-
-  for i in sheet.first..sheet.end {
-    on_strip(
-      pen,
-      middle_of(i, plan, sheet),
-      plan,
-      () => strip(pen, strips[i], plan.strip_count, paper.hex),
-    )
-  }
-
+pub fn whole(pen: Pen, plan: Plan, sheet: Sheet, cutout: Cutout, paper: Color) {
   (width, height) = sheets.size_for(plan.size)
+  middle = vec2(F64(width), F64(head_room + height - foot_room)) / 2.0
+  piece(pen, cutout, middle, paper)
   write(pen, caption(plan, sheet), 1.0, F64(height - 2), :left)
   ruler(pen, F64(width - 51), F64(height - 2))
 }
 
-fn middle_of(position: Int, plan: Plan, sheet: Sheet) -> Vec2<F64> {
-  (width, height) = sheets.size_for(plan.size)
-  from_center = F64(position) - F64(sheet.first + sheet.end - 1) / 2.0
-  vec2(
-    F64(width) / 2.0 + from_center * plan.size.circumference() / F64(plan.strip_count),
-    F64(head_room + height - foot_room) / 2.0,
-  )
-}
-
-fn on_strip(pen: Pen, middle: Vec2<F64>, plan: Plan, paint: fn()) {
+fn piece(pen: Pen, cutout: Cutout, middle: Vec2<F64>, paper: Color) {
+  (least, most) = cutout.bounds()
   pen.save()
-  pen.translate(middle.x, middle.y)
-  pen.scale(plan.size.radius(), -plan.size.radius())
-  paint()
+  pen.translate(middle.x - (least.x + most.x) / 2.0, middle.y + (least.y + most.y) / 2.0)
+  for label in cutout.labels { write(pen, label.text, label.foot.x, -label.foot.y, :center) }
+  pen.scale(1, -1)
+
+  // The picture covers the inner half of this line, so cutting along it leaves no pencil.
+  pen.stroke_style = pencil
+  pen.line_width = 0.3
+  pen.line_join = :round
+  trace_loops(pen, [cutout.edge])
+  pen.stroke()
+  pen.fill_style = paper.hex
+  pen.fill()
+  ink(pen, cutout.blots)
   pen.restore()
 }
 
@@ -65,19 +54,15 @@ pub fn strip(pen: Pen, inked: Strip, count: StripCount, background: Str) {
   pen.fill_style = background
   trace_loops(pen, [gores.border(count)])
   pen.fill()
-  for blot in inked.blots {
+  ink(pen, inked.blots)
+}
+
+fn ink(pen: Pen, blots: [Blot]) {
+  for blot in blots {
     pen.fill_style = blot.color.hex
     trace_loops(pen, blot.loops)
     pen.fill()
   }
-}
-
-fn cutting_line(pen: Pen, plan: Plan) {
-  pen.stroke_style = pencil
-  pen.line_width = 0.3 / plan.size.radius()
-  pen.line_join = :round
-  trace_loops(pen, [gores.border(plan.strip_count)])
-  pen.stroke()
 }
 
 fn trace_loops(pen: Pen, loops: [List<Flat>]) {

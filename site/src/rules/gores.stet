@@ -11,12 +11,14 @@ import ./sphere { Motion, Point }
 
 pub type StripCount = Int where 6 <= it <= 24
 
-// A place on a strip, measured from its middle in radii of the ball, with y going up.
+// A place on paper, with y going up. On a strip, it's measured from the middle in radii of the
+// ball.
 pub type Flat = Vec2<F64>
 
 // The loops that fall on one strip, of one patch or of all the copies of a wedge. They have to be
-// filled together, since one may be a hole in another, or share an edge with it.
-pub data Blot { color: Color, loops: List<List<Flat>> }
+// filled together, since one may be a hole in another, or share an edge with it. The rest of that
+// ink has the same `layer` on other strips.
+pub data Blot { layer: Int, color: Color, loops: List<List<Flat>> }
 
 // A strip's ink, from the bottom layer up.
 pub data Strip { blots: List<Blot> = [] }
@@ -60,18 +62,18 @@ fn strip_at(position: Int, coats: [Coat], count: StripCount) -> Strip {
   claim shows(result, position, coats, count)
 
   var strip = Strip {}
-  for coat in coats {
-    if coat.reaches(position) { strip.blots.push(blot_of(coat, position, count)) }
+  for layer, coat in coats {
+    if coat.reaches(position) { strip.blots.push(blot_of(coat, layer, position, count)) }
   }
 
   strip
 }
 
-fn blot_of(coat: Coat, position: Int, count: StripCount) -> Blot {
+fn blot_of(coat: Coat, layer: Int, position: Int, count: StripCount) -> Blot {
   claim is_blot_of(result, coat, position, count)
 
   pieces = coat.pieces.filter(piece => piece.strip == position)
-  Blot { color: coat.color, loops: pieces.map(piece => flatten(piece.outline, count)) }
+  Blot { layer, color: coat.color, loops: pieces.map(piece => flatten(piece.outline, count)) }
 }
 
 fn coats_of(mark: Mark, count: StripCount) -> List<Coat> {

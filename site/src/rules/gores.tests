@@ -4,7 +4,7 @@ import ./design { Stroke }
 import ./mark
 import ./patch
 import ./patterns { Pattern }
-import ./places { Place, at, covers, surrounds_origin }
+import ./places { Place, at, covers, is_filled, is_near_outline }
 import ./symmetry { Symmetry }
 
 fn strips_of(patches: [Patch], count: StripCount) -> List<Strip> {
@@ -18,14 +18,8 @@ fn glued_at(strips: [Strip], latitude: F64, longitude: F64) -> Color? {
   strip = (from_back / degrees_each).floor()
   y = latitude.to_radians()
   x = (from_back - (strip + 0.5) * degrees_each).to_radians() * y.cos()
-  blot = try strips[strip.to_int_clamped()].blots.last_where(it => is_filled(it, vec2(x, y)))
+  blot = try strips[strip.to_int_clamped()].blots.last_where(it => is_filled(it.loops, vec2(x, y)))
   blot.color
-}
-
-// The loops are joined into one by going out to each from the same spot, and back the same way.
-fn is_filled(blot: Blot, place: Flat) -> Bool {
-  joined = blot.loops.flat_map(it => it + [it[0], vec2(9.0, 9.0)])
-  surrounds_origin(joined.map(it => (it.x - place.x, it.y - place.y)))
 }
 
 test "the strips have ink just where the ball does" (
@@ -78,14 +72,6 @@ test "the ink's edges are within 0.05 mm on a ball of 80 mm" (
 
 // This has an edge that grazes a seam.
 expect has_true_edges(patch.inside([at(0.0, 180.0), at(85.0, -139.0), at(0.0, 24.0)]), 6)
-
-fn is_near_outline(patch: Patch, point: Point, slack: F64) -> Bool {
-  for i in 1..patch.outline.size {
-    if sphere.stray(point, patch.outline[i - 1], patch.outline[i]) <= slack { return true }
-  }
-
-  false
-}
 
 test "a disc on a pole colors the tip of every strip, and a ring leaves the tips bare" {
   pole = each(1.0, -1.0)

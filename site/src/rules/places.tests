@@ -1,6 +1,7 @@
 // Helpers for tests: points given in degrees, as on a globe, and a plain way to look for ink.
-import vectors { vec3 }
+import vectors { vec2, vec3 }
 
+import ./gores { Flat }
 import ./patch { Patch }
 import ./sphere { Point }
 
@@ -37,4 +38,18 @@ pub fn covers(patches: [Patch], point: Point) -> Bool {
     patch.center.dot(point) > 0.0
       and surrounds_origin(patch.outline.map(it => (it.dot(right), it.dot(up))))
   })
+}
+
+// The loops are joined into one by going out to each from the same spot, and back the same way.
+pub fn is_filled(loops: [List<Flat>], place: Flat) -> Bool {
+  joined = loops.flat_map(it => it + [it[0], vec2(9.0, 9.0)])
+  surrounds_origin(joined.map(it => (it.x - place.x, it.y - place.y)))
+}
+
+pub fn is_near_outline(patch: Patch, point: Point, slack: F64) -> Bool {
+  for i in 1..patch.outline.size {
+    if sphere.stray(point, patch.outline[i - 1], patch.outline[i]) <= slack { return true }
+  }
+
+  false
 }

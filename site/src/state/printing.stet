@@ -57,7 +57,8 @@ fn enter(next: Entries, is_same_number: Bool) {
 
 // Whether a key changed part of what was in a field. Its arrows, or typing over it all, don't.
 fn goes_on(event: TextEvent, text: Str) -> Bool {
-  event.input_type.starts_with("delete") or (event.input_type == "insertText" and event.text != text)
+  event.input_type.starts_with("delete")
+    or (event.input_type == "insertText" and event.text != text)
 }
 
 pub fn set_strip_count(count: StripCount) { @saved.change(it => it.strip_count = count) }

@@ -5,6 +5,7 @@ import vectors { vec2 }
 
 import ../paint/canvas
 import ../paint/sheet { caption, whole }
+import ../rules/cutouts
 import ../rules/entries { Measure }
 import ../rules/gores { StripCount }
 import ../rules/sheets { Sheet }
@@ -40,33 +41,35 @@ pub view Sheets() {
 
   <div class="sheets" style.--width="{@size.0}mm" style.--height="{@size.1}mm">
     for sheet in sheets.all_for(printing.plan) {
-      <div class="paper" class.sideways={@size.0 > @size.1}>
-        for medium in Medium.all { <Picture sheet={sheet} medium={medium}/> }
-      </div>
+      <div class="paper" class.sideways={@size.0 > @size.1}><Pictures sheet={sheet}/></div>
     }
   </div>
 }
 
-view Picture(sheet: Sheet, medium: Medium) {
-  var surface: HTMLCanvasElement? = none
+view Pictures(sheet: Sheet) {
+  var surfaces: List<(Medium, HTMLCanvasElement)> = []
 
   task paint {
-    run while @surface is not none and not printing.is_waiting
+    run while @surfaces.size == Medium.all.size and not printing.is_waiting
     restart on sheet, printing.plan, work.design
 
     (width, height) = sheets.size_for(printing.plan.size)
-    element = @surface else return
-    pen = canvas.cleared(element, vec2(F64(width), F64(height)), medium.dots_per_millimeter)
-      else return
-    whole(pen, printing.plan, sheet, printing.strips, work.design.paper)
+    cutout = cutouts.joined(printing.strips, sheet.first, sheet.end, printing.plan)
+    for (medium, surface) in @surfaces {
+      pen = canvas.cleared(surface, vec2(F64(width), F64(height)), medium.dots_per_millimeter)
+        else return
+      whole(pen, printing.plan, sheet, cutout, work.design.paper)
+    }
   }
 
-  <canvas
-    class={medium.name}
-    role="img"
-    aria-label={caption(printing.plan, sheet)}
-    on.mount={@surface = element}
-  ></canvas>
+  for medium in Medium.all {
+    <canvas
+      class={medium.name}
+      role="img"
+      aria-label={caption(printing.plan, sheet)}
+      on.mount={@surfaces.push((medium, element))}
+    ></canvas>
+  }
 }
 
 pub view PrintPanel() {

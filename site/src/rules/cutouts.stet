@@ -1,0 +1,135 @@
+// The pieces of paper that are cut out and glued on, made from the unwrapped strips. They're
+// measured in millimeters, with y going up.
+import math { pi }
+import vectors { vec2 }
+
+import ./gores { Blot, Flat, Strip }
+import ./plan { Plan }
+
+// The middle of the text's baseline is at `foot`.
+pub data Label { text: Text, foot: Flat }
+
+pub data Cutout { edge: List<Flat>, blots: List<Blot>, labels: List<Label> }
+
+// The bottom left and top right corners of a box round what's cut out.
+pub fn Cutout.bounds(self) -> (Flat, Flat) {
+  var least = @edge[0], most = @edge[0]
+  for spot in @edge {
+    least = least.min(spot)
+    most = most.max(spot)
+  }
+
+  (least, most)
+}
+
+// Joined strips that are nearer than this have the picture between them.
+const least_gap = 0.3
+
+const label_rise = 2.0
+
+// The strips from `first` up to `end`, side by side. The first has the origin at its middle.
+pub fn joined(strips: [Strip], first: Int, end: Int, chosen: Plan) -> Cutout {
+  gore = Gore(chosen)
+  join = gore.height_for(gore.pitch - least_gap)
+  var blots = List<Blot>(), labels = List<Label>()
+  for position in first..end {
+    middle = F64(position - first) * gore.pitch
+    reach = if position == end - 1 { 0.0 } else { join }
+    for blot in strips[position].blots {
+      loops = blot.loops.map(corners => gore.bridged(corners, middle, reach))
+      blots.push(Blot { layer: blot.layer, color: blot.color, loops })
+    }
+
+    labels.push(Label { text: "{position + 1}", foot: vec2(middle, gore.top + label_rise) })
+  }
+
+  upper = gore.half_edge(end - first, join, gore.top)
+  lower = gore.half_edge(end - first, -join, gore.bottom)
+  Cutout { edge: upper + lower.reversed(), blots: stacked(blots), labels }
+}
+
+// Ink that a seam divided is made one blot again. Filled apart, its halves would each cover part of
+// a pixel, and leave a hairline of the ball's color between them.
+fn stacked(take blots: List<Blot>) -> List<Blot> {
+  blots.sort_by(blot => blot.layer)
+  var layers = List<Blot>()
+  for blot in take blots {
+    if layers.last()?.layer == blot.layer {
+      layers[layers.size - 1].loops.append(blot.loops)
+    } else {
+      layers.push(blot)
+    }
+  }
+
+  layers
+}
+
+// The shape that every strip has. `pitch` is its width at the equator, where y is 0.
+data Gore { radius: F64, pitch: F64, top: F64, bottom: F64 }
+
+fn Gore.new(chosen: Plan) -> Gore {
+  radius = chosen.size.radius()
+  Gore {
+    radius,
+    pitch: chosen.size.circumference() / F64(chosen.strip_count),
+    top: radius * pi / 2.0,
+    bottom: -radius * pi / 2.0,
+  }
+}
+
+fn Gore.width_at(self, y: F64) -> F64 { @pitch * (y / @radius).cos() }
+
+// How far from the equator a strip is this wide.
+fn Gore.height_for(self, width: F64) -> F64 { @radius * (width / @pitch).acos() }
+
+// One side of a strip, from one height to another. It's -1 for the left and 1 for the right.
+fn Gore.side(self, side: F64, middle: F64, from: F64, to: F64) -> List<Flat> {
+  heights(from, to).map(y => vec2(middle + side * @width_at(y) / 2.0, y))
+}
+
+// A curve is drawn in steps this long, in which it strays under 0.004 mm.
+const step_length = 1.0
+
+fn heights(from: F64, to: F64) -> List<F64> {
+  steps = ((to - from).abs() / step_length).ceil().to_int_clamped(1, 1000)
+  List.filled_by(steps + 1, i => from + (to - from) * F64(i) / F64(steps))
+}
+
+// The edge of joined strips on one side of the equator. Between two of them, it turns at `join`.
+fn Gore.half_edge(self, count: Int, join: F64, tip: F64) -> List<Flat> {
+  var edge = List<Flat>()
+  for i in 0..count {
+    middle = F64(i) * @pitch
+    edge.append(@side(-1.0, middle, if i == 0 { 0.0 } else { join }, tip))
+    edge.append(@side(1.0, middle, tip, if i == count - 1 { 0.0 } else { join }))
+  }
+
+  edge
+}
+
+// A loop of ink on a strip that has this middle. Where it runs along the right edge, within `join`
+// of the equator, it's carried level across the gap to meet the rest of itself on the next strip.
+fn Gore.bridged(self, corners: [Flat], middle: F64, join: F64) -> List<Flat> {
+  var spots = List<Flat>()
+  for i, corner in corners {
+    spots.push(vec2(middle + corner.x * @radius, corner.y * @radius))
+    next = corners[(i + 1) % corners.size]
+    (from, to) = ((corner.y * @radius).clamp(-join, join), (next.y * @radius).clamp(-join, join))
+    if from != to and @is_on_right(corner) and @is_on_right(next) {
+      (near, far) = (@width_at(from) / 2.0, @width_at(to) / 2.0)
+      spots.extend([
+        vec2(middle + near, from),
+        vec2(middle + @pitch - near, from),
+        vec2(middle + @pitch - far, to),
+        vec2(middle + far, to),
+      ])
+    }
+  }
+
+  spots
+}
+
+// A corner that isn't on a seam is at least a millionth of its strip's width from it.
+fn Gore.is_on_right(self, corner: Flat) -> Bool {
+  corner.x * @radius > @width_at(corner.y * @radius) * (0.5 - 1e-7)
+}
