@@ -187,7 +187,8 @@ h1 em { color: var(--gold) }
 .panel form > button { width: 100%; height: 2.6rem }
 .panel .segmented { display: flex; width: 100% }
 .panel .segmented button { flex: 1 }
-.setting [type=number] { width: 6rem }
+.setting [type=number] { flex: none; width: 6rem }
+.panel form .setting small { display: block; margin: 0 }
 
 .steps { display: grid; gap: 0.6rem; margin: 0; padding-inline-start: 1.3rem; color: var(--muted-foreground) }
 .steps b { color: var(--foreground) }

@@ -102,3 +102,51 @@ test "a bare ball's joined strips have only its own color between them, near the
   expect colors_on_seams(tab, [-0.1, 0.1]).all(it => it.a == 255 and color_named(it) == :midnight)
   expect sheet_at(tab, 23.28, 91.0 - 20.0).a == 0
 }
+
+fn steps(tab: BrowserTab) -> Text { tab.texts(css(".steps b")).join(" ") }
+
+test "an overlap gives loose strips, and is remembered" {
+  tab = open_strips()
+  expect tab.value("Overlap in mm") == "0" and steps(tab) == "Print Cut Wrap Smooth Hang"
+  tab.type("Overlap in mm", "2.5")
+  reload(tab)
+  expect tab.value("Overlap in mm") == "2.5" and steps(tab) == "Print Cut Glue Smooth Hang"
+  expect tab.is_enabled("Print 2 sheets")
+  for typed in ["3.5", "1.2", "-1", ""] {
+    tab.type("Overlap in mm", typed)
+    expect refusals(tab) == ["Enter 0 to 3, in steps of 0.5."] and not can_print(tab)
+    expect has_sheet(tab, "Strips 9 to 12 of 12, for a ball 80 mm across with an overlap of 2.5 mm")
+  }
+}
+
+// With an overlap of 2 the strips are 31.447 mm apart, eight on one sheet and four on the next.
+// This looks so far from a strip's left edge, at a height above the equator.
+fn loose_strip_at(tab: BrowserTab, number: Int, from_left: F64, up: F64) -> TestColor {
+  (sheet, first, left) = if number <= 8 { (1, 1, 3.462) } else { (2, 9, 66.356) }
+  edge = left + 31.447 * F64(number - first) + 10.472 * (1.0 - (up / 40.0).cos())
+  sheet_at(tab, edge + from_left, 91.0 - up, sheet: sheet)
+}
+
+test "a flap has the next strip's colors, and the last has the first's" {
+  set_time_limit(2m)
+  tab = open_still()
+  for name in [each("Peppermint", "Starlight"), "Unwrap & print"] { tab.click(name) }
+  tab.type("Overlap in mm", "2")
+  var seen = Set<Text>()
+  for (number, next) in [(5, 6), (12, 1)] {
+    for height in -55..=55 by 5 {
+      up = F64(height)
+      on_flap = loose_strip_at(tab, number, 20.944 * (up / 40.0).cos() + 1.0, up)
+      on_next = loose_strip_at(tab, next, 1.0, up)
+      expect on_flap.a == 255
+
+      // A pixel on the edge of some ink is a blend, which depends on just where the pixel falls.
+      if color_named(on_flap) is some(flap) and color_named(on_next) is some(strip) {
+        expect flap == strip
+        seen.add(flap.name)
+      }
+    }
+  }
+
+  expect seen.size >= 2
+}

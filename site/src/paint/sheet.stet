@@ -1,52 +1,78 @@
 // Paints the strips flat, and the sheets that they're printed on.
 import browser
-import vectors { Vec2, vec2 }
 
 import ../rules/cutouts { Cutout }
 import ../rules/design { Color }
 import ../rules/gores { Blot, Flat, Strip, StripCount }
 import ../rules/plan { Plan }
-import ../rules/sheets { Sheet, foot_room, head_room }
+import ../rules/sheets { Berth, Sheet }
 import ./canvas { Pen }
 
 const pencil = "#55505f"
 
 // The pen measures in millimeters, from the sheet's top left corner.
-pub fn whole(pen: Pen, plan: Plan, sheet: Sheet, cutout: Cutout, paper: Color) {
+pub fn whole(pen: Pen, plan: Plan, sheet: Sheet, pieces: [(Berth, Cutout)], paper: Color) {
+  for (berth, cutout) in pieces { piece(pen, berth, cutout, paper) }
   (width, height) = sheets.size_for(plan.size)
-  middle = vec2(F64(width), F64(head_room + height - foot_room)) / 2.0
-  piece(pen, cutout, middle, paper)
-  write(pen, caption(plan, sheet), 1.0, F64(height - 2), :left)
+  for i, line in caption(plan, sheet).reversed() {
+    write(pen, line, 1.0, F64(height - 2) - 4.5 * F64(i), :left)
+  }
+
   ruler(pen, F64(width - 51), F64(height - 2))
 }
 
-fn piece(pen: Pen, cutout: Cutout, middle: Vec2<F64>, paper: Color) {
+fn piece(pen: Pen, berth: Berth, cutout: Cutout, paper: Color) {
   (least, most) = cutout.bounds()
+  (middle, center) = (berth.middle(), (least + most) / 2.0)
   pen.save()
-  pen.translate(middle.x - (least.x + most.x) / 2.0, middle.y + (least.y + most.y) / 2.0)
-  for label in cutout.labels { write(pen, label.text, label.foot.x, -label.foot.y, :center) }
-  pen.scale(1, -1)
+  pen.transform(1, 0, 0, -1, middle.x - center.x, middle.y + center.y)
 
-  // The picture covers the inner half of this line, so cutting along it leaves no pencil.
+  // The piece covers the inner half of this line, so cutting along it leaves no pencil.
   pen.stroke_style = pencil
   pen.line_width = 0.3
   pen.line_join = :round
-  trace_loops(pen, [cutout.edge])
+  trace_loops(pen, [cutout.edge, cutout.tag])
   pen.stroke()
-  pen.fill_style = paper.hex
+  if not cutout.tag.is_empty() { tag(pen, cutout.tag) }
+  picture(pen, cutout, paper)
+  pen.scale(1, -1)
+  for label in cutout.labels { write(pen, label.text, label.foot.x, -label.foot.y, :center) }
+  pen.restore()
+}
+
+// A pale flap's edge wouldn't show against its tag, so dashes say where to snip.
+fn tag(pen: Pen, corners: List<Flat>) {
+  pen.fill_style = "white"
+  trace_loops(pen, [corners])
   pen.fill()
+  (from, to) = (corners[0], corners[corners.size - 1])
+  pen.set_line_dash([0.5, 0.5])
+  pen.begin_path()
+  pen.move_to(from.x, from.y)
+  pen.line_to(to.x, to.y)
+  pen.stroke()
+}
+
+fn picture(pen: Pen, cutout: Cutout, paper: Color) {
+  pen.save()
+  pen.fill_style = paper.hex
+  trace_loops(pen, [cutout.edge])
+  pen.fill()
+  if cutout.is_cropped { pen.clip() }
   ink(pen, cutout.blots)
   pen.restore()
 }
 
-pub fn caption(plan: Plan, sheet: Sheet) -> Text {
+// The last line has to be short, since the ruler is beside it.
+pub fn caption(plan: Plan, sheet: Sheet) -> List<Text> {
   which = if sheet.end == sheet.first + 1 {
     "Strip {sheet.end}"
   } else {
     "Strips {sheet.first + 1} to {sheet.end}"
   }
 
-  "{which} of {plan.strip_count}, for a ball {plan.size.label()}"
+  ball = "{which} of {plan.strip_count}, for a ball {plan.size.label()}"
+  if plan.has_flaps() { [ball, "with an overlap of {plan.overlap()} mm"] } else { [ball] }
 }
 
 // The pen measures from the strip's middle, in radii of the ball, with y going up.

@@ -5,16 +5,32 @@ import vectors { vec2 }
 
 import ./gores { Blot, Flat, Strip }
 import ./plan { Plan }
+import ./sheets { Part, tag_width }
 
 // The middle of the text's baseline is at `foot`.
 pub data Label { text: Text, foot: Flat }
 
-pub data Cutout { edge: List<Flat>, blots: List<Blot>, labels: List<Label> }
+// The picture is inside `edge`. If `is_cropped`, the blots go on past it, and the rest isn't shown.
+// A tag is blank paper that's cut out with the picture. It begins and ends on the edge.
+pub data Cutout {
+  edge: List<Flat>,
+  blots: List<Blot>,
+  is_cropped: Bool,
+  labels: List<Label>,
+  tag: List<Flat> = [],
+}
+
+pub fn Cutout.new(part: Part, strips: [Strip], chosen: Plan) -> Cutout {
+  match part {
+    :joined(first, end) => joined(strips, first, end, chosen)
+    :loose(position) => loose(strips, position, chosen)
+  }
+}
 
 // The bottom left and top right corners of a box round what's cut out.
 pub fn Cutout.bounds(self) -> (Flat, Flat) {
   var least = @edge[0], most = @edge[0]
-  for spot in @edge {
+  for spot in @edge + @tag {
     least = least.min(spot)
     most = most.max(spot)
   }
@@ -28,7 +44,7 @@ const least_gap = 0.3
 const label_rise = 2.0
 
 // The strips from `first` up to `end`, side by side. The first has the origin at its middle.
-pub fn joined(strips: [Strip], first: Int, end: Int, chosen: Plan) -> Cutout {
+fn joined(strips: [Strip], first: Int, end: Int, chosen: Plan) -> Cutout {
   gore = Gore(chosen)
   join = gore.height_for(gore.pitch - least_gap)
   var blots = List<Blot>(), labels = List<Label>()
@@ -45,7 +61,37 @@ pub fn joined(strips: [Strip], first: Int, end: Int, chosen: Plan) -> Cutout {
 
   upper = gore.half_edge(end - first, join, gore.top)
   lower = gore.half_edge(end - first, -join, gore.bottom)
-  Cutout { edge: upper + lower.reversed(), blots: stacked(blots), labels }
+  Cutout { edge: upper + lower.reversed(), blots: stacked(blots), is_cropped: false, labels }
+}
+
+const tag_height = 6.0
+
+// A strip with its flap and its tag. The origin is at the middle of the strip itself.
+fn loose(strips: [Strip], position: Int, chosen: Plan) -> Cutout {
+  gore = Gore(chosen)
+  own = mapped(strips[position], corner => corner * gore.radius)
+
+  // At each height, the next strip is slid across until its left edge meets this one's right.
+  next = mapped(strips[(position + 1) % strips.size], corner => {
+    spot = corner * gore.radius
+    vec2(spot.x + gore.width_at(spot.y), spot.y)
+  })
+
+  (root, tip) = (gore.flap_edge(tag_height / 2.0), gore.flap_edge(0.0).x + F64(tag_width))
+  Cutout {
+    edge: gore.side(-1.0, 0.0, gore.top, gore.bottom) + gore.flap_side(),
+    blots: stacked(own + next.filter(blot => gore.reaches_flap(blot))),
+    is_cropped: true,
+    labels: [Label { text: "{position + 1}", foot: vec2(tip - F64(tag_width) / 2.0, -1.2) }],
+    tag: [root, vec2(tip, root.y), vec2(tip, -root.y), vec2(root.x, -root.y)],
+  }
+}
+
+fn mapped(strip: Strip, move: fn(Flat) -> Flat) -> List<Blot> {
+  strip.blots.map(blot => {
+    loops = blot.loops.map(corners => corners.map(corner => move(corner)))
+    Blot { layer: blot.layer, color: blot.color, loops }
+  })
 }
 
 // Ink that a seam divided is made one blot again. Filled apart, its halves would each cover part of
@@ -65,7 +111,7 @@ fn stacked(take blots: List<Blot>) -> List<Blot> {
 }
 
 // The shape that every strip has. `pitch` is its width at the equator, where y is 0.
-data Gore { radius: F64, pitch: F64, top: F64, bottom: F64 }
+data Gore { radius: F64, pitch: F64, top: F64, bottom: F64, overlap: F64 }
 
 fn Gore.new(chosen: Plan) -> Gore {
   radius = chosen.size.radius()
@@ -74,6 +120,7 @@ fn Gore.new(chosen: Plan) -> Gore {
     pitch: chosen.size.circumference() / F64(chosen.strip_count),
     top: radius * pi / 2.0,
     bottom: -radius * pi / 2.0,
+    overlap: chosen.overlap(),
   }
 }
 
@@ -93,6 +140,24 @@ const step_length = 1.0
 fn heights(from: F64, to: F64) -> List<F64> {
   steps = ((to - from).abs() / step_length).ceil().to_int_clamped(1, 1000)
   List.filled_by(steps + 1, i => from + (to - from) * F64(i) / F64(steps))
+}
+
+fn Gore.flap_edge(self, y: F64) -> Flat {
+  width = @width_at(y)
+  vec2(width / 2.0 + min(@overlap, width), y)
+}
+
+// From the bottom up. It has a corner at each end, where the strip gets narrower than the overlap.
+fn Gore.flap_side(self) -> List<Flat> {
+  corner = @height_for(@overlap)
+  (low, high) = (max(-corner, @bottom), min(corner, @top))
+  (heights(@bottom, low) + heights(low, high) + heights(high, @top)).map(y => @flap_edge(y))
+}
+
+// Most of the next strip's ink would only be cropped, which takes time. The extra tenth is for a
+// step that cuts across the flap's curve.
+fn Gore.reaches_flap(self, blot: Blot) -> Bool {
+  blot.loops.any(corners => corners.any(it => it.x < @width_at(it.y) / 2.0 + @overlap + 0.1))
 }
 
 // The edge of joined strips on one side of the equator. Between two of them, it turns at `join`.

@@ -45,9 +45,10 @@ fn under(chosen: Plan, position: Int, y: F64, from_left: F64) -> Point {
 }
 
 test "joined strips show the ball, and so does any gap of under 0.3 mm" (
-  chosen: Plan,
+  any_plan: Plan,
   corners: [Place; 4],
 ) {
+  chosen = Plan { ..any_plan, overlap_halves: 0 }
   marks = marks_through(corners)
   cutout = joined(gores.unwrap(marks, chosen.strip_count), 2, 5, chosen)
   pitch = width_at(chosen, 0.0)
@@ -68,6 +69,77 @@ test "joined strips show the ball, and so does any gap of under 0.3 mm" (
           and shows(cutout, gap, marks, under(chosen, position, y, width))
       } else if pitch - width > 0.02 {
         expect not is_inside(cutout, gap) and ink_at(cutout, gap) is none
+      }
+    }
+  }
+}
+
+type Flap = Int where 1 <= it <= 6
+
+test "a loose strip shows the ball, and its flap shows the next strip" (
+  any_plan: Plan,
+  overlap_halves: Flap,
+  corners: [Place; 4],
+) {
+  chosen = Plan { ..any_plan, overlap_halves }
+  marks = marks_through(corners)
+  strips = gores.unwrap(marks, chosen.strip_count)
+  for position in [0, 3, chosen.strip_count - 1] {
+    cutout = loose(strips, position, chosen)
+    for degrees in [-88.0, -83.0, -68.0, -45.0, -5.1, 1.3, 20.1, 47.0, 68.0, 79.0, 86.0] {
+      y = degrees.to_radians() * chosen.size.radius()
+      width = width_at(chosen, y)
+      whole = width + min(F64(overlap_halves) / 2.0, width)
+      for from_left in [0.02, width - 0.02, width + 0.02, (width + whole) / 2.0, whole - 0.02] {
+        spot = vec2(from_left - width / 2.0, y)
+        expect is_inside(cutout, spot)
+        expect shows(cutout, spot, marks, under(chosen, position, y, from_left))
+      }
+
+      expect [-0.02, whole + 0.02].all(it => not is_inside(cutout, vec2(it - width / 2.0, y)))
+    }
+  }
+}
+
+fn blank(part: Part, chosen: Plan) -> Cutout {
+  Cutout(part, gores.unwrap([], chosen.strip_count), chosen)
+}
+
+// From the first place where a level line meets the edge to the last.
+fn span_at(cutout: Cutout, y: F64) -> F64 {
+  var crossings = List<F64>()
+  for i, from in cutout.edge {
+    to = cutout.edge[(i + 1) % cutout.edge.size]
+    if (from.y <= y) != (to.y <= y) {
+      crossings.push(from.mix(to, (y - from.y) / (to.y - from.y)).x)
+    }
+  }
+
+  (crossings.max() else 0.0) - (crossings.min() else 0.0)
+}
+
+// The ticket gives lengths to a tenth of a millimeter.
+fn tenths(lengths: [F64]) -> Text { lengths.map(it => it.to_fixed(1)).join(" ") }
+
+test "with an overlap of 2, a strip and its flap are as wide as the ticket says" {
+  cutout = blank(:loose(4), Plan { overlap_halves: 4 })
+  expect tenths([0.0, 42.0, 61.0].map(y => span_at(cutout, y))) == "22.9 12.4 1.9"
+}
+
+test "each piece fits its berth, and a tag is outside the picture, with its number on it" (
+  chosen: Plan,
+) {
+  for sheet in sheets.all_for(chosen) {
+    for berth in sheets.berths(sheet, chosen) {
+      cutout = blank(berth.part, chosen)
+      (least, most) = cutout.bounds()
+      expect 1000.0 * (most.x - least.x) <= F64(berth.width) + 1e-6
+      expect 1000.0 * (most.y - least.y) <= F64(berth.height) + 1e-6
+      :loose(position) = berth.part else continue
+      expect cutout.labels.map(it => it.text) == ["{position + 1}"]
+      for corner in [vec2(-2.1, 0.0), vec2(2.1, 2.4)] {
+        spot = cutout.labels[0].foot + corner
+        expect is_filled([cutout.tag], spot) and not is_inside(cutout, spot)
       }
     }
   }

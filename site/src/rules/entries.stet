@@ -1,12 +1,12 @@
 // What's typed in the fields of Unwrap & print, which may not make a plan yet.
-import ./plan { BallSize, Diameter, Plan, WayRound }
+import ./plan { BallSize, Diameter, Overlap, Plan, WayRound }
 
 pub table Measure | label: Str        | least: Int | most: Int {
   diameter        | "Diameter in mm"  | 30         | 150
   way_round       | "Way round in mm" | 95         | 471
 }
 
-pub data Entries { measure: Measure, size: Text }
+pub data Entries { measure: Measure, size: Text, overlap: Text }
 
 pub fn Entries.of(chosen: Plan) -> Entries {
   (measure, size) = match chosen.size {
@@ -14,7 +14,7 @@ pub fn Entries.of(chosen: Plan) -> Entries {
     :around(way_round) => (Measure.way_round, Int(way_round))
   }
 
-  Entries { measure, size: "{size}" }
+  Entries { measure, size: "{size}", overlap: "{chosen.overlap()}" }
 }
 
 pub fn Entries.ball_size(self) -> BallSize? {
@@ -25,9 +25,15 @@ pub fn Entries.ball_size(self) -> BallSize? {
   }
 }
 
-pub fn Entries.are_taken(self) -> Bool { @ball_size() is not none }
+pub fn Entries.overlap_halves(self) -> Overlap? {
+  halves = 2.0 * (try @overlap.to_float())
+  if halves != halves.round() { return none }
+  Overlap.of(try halves.to_int())
+}
+
+pub fn Entries.are_taken(self) -> Bool { @ball_size() is not none and @overlap_halves() is not none }
 
 // An entry that's refused leaves its part of the plan as it was.
 pub fn Entries.applied_to(self, before: Plan) -> Plan {
-  Plan { ..before, size: @ball_size() else before.size }
+  Plan { ..before, size: @ball_size() else before.size, overlap_halves: @overlap_halves() else before.overlap_halves }
 }

@@ -26,7 +26,15 @@ pub fn BallSize.label(self) -> Text {
   }
 }
 
-pub data Plan { size: BallSize = :across(80), strip_count: StripCount = 12 }
+// In halves of a millimeter.
+pub type Overlap = Int where 0 <= it <= 6
+
+pub data Plan { size: BallSize = :across(80), strip_count: StripCount = 12, overlap_halves: Overlap = 0 }
+
+pub fn Plan.overlap(self) -> F64 { F64(@overlap_halves) / 2.0 }
+
+// Strips with flaps are printed apart, and the others stay joined.
+pub fn Plan.has_flaps(self) -> Bool { @overlap_halves > 0 }
 
 pub Plan is Json {
   is_saved = true

@@ -37,6 +37,10 @@ pub fn type_size(measure: Measure, size: Str, event: TextEvent) {
   enter(Entries { ..@fields, measure, size }, goes_on(event, size))
 }
 
+pub fn type_overlap(overlap: Str, event: TextEvent) {
+  enter(Entries { ..@fields, overlap }, goes_on(event, overlap))
+}
+
 // What the plan had when this number was begun, and when its last key came.
 var typing: (Entries, Moment)? = none
 const longest_pause = 2s

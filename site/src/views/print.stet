@@ -5,7 +5,7 @@ import vectors { vec2 }
 
 import ../paint/canvas
 import ../paint/sheet { caption, whole }
-import ../rules/cutouts
+import ../rules/cutouts { Cutout }
 import ../rules/entries { Measure }
 import ../rules/gores { StripCount }
 import ../rules/sheets { Sheet }
@@ -54,11 +54,12 @@ view Pictures(sheet: Sheet) {
     restart on sheet, printing.plan, work.design
 
     (width, height) = sheets.size_for(printing.plan.size)
-    cutout = cutouts.joined(printing.strips, sheet.first, sheet.end, printing.plan)
+    pieces = sheets.berths(sheet, printing.plan)
+      .map(berth => (berth, Cutout(berth.part, printing.strips, printing.plan)))
     for (medium, surface) in @surfaces {
       pen = canvas.cleared(surface, vec2(F64(width), F64(height)), medium.dots_per_millimeter)
         else return
-      whole(pen, printing.plan, sheet, cutout, work.design.paper)
+      whole(pen, printing.plan, sheet, pieces, work.design.paper)
     }
   }
 
@@ -66,7 +67,7 @@ view Pictures(sheet: Sheet) {
     <canvas
       class={medium.name}
       role="img"
-      aria-label={caption(printing.plan, sheet)}
+      aria-label={caption(printing.plan, sheet).join(" ")}
       on.mount={@surfaces.push((medium, element))}
     ></canvas>
   }
@@ -97,6 +98,7 @@ pub view PrintPanel() {
           }
         </div>
       </fieldset>
+      <FitChoice/>
       <button class="primary" disabled={not printing.fields.are_taken()}>
         <Icon name={icons.printer}/>
         "Print {sheets.all_for(@plan).size.with_noun("sheet", "sheets")}"
@@ -140,6 +142,27 @@ view SizeChoice() {
   </fieldset>
 }
 
+view FitChoice() {
+  live fields = printing.fields
+
+  <fieldset>
+    <legend>"Fit"</legend>
+    <label class="setting">
+      <span>"Overlap in mm " <small>"Hides the seams"</small></span>
+      <input
+        type="number"
+        aria-label="Overlap in mm"
+        min="0"
+        max="3"
+        step="0.5"
+        value={@fields.overlap}
+        on.input={printing.type_overlap(value, event)}
+      />
+    </label>
+    if @fields.overlap_halves() is none { <Refusal>"Enter 0 to 3, in steps of 0.5."</Refusal> }
+  </fieldset>
+}
+
 view Refusal(children: view()) {
   <p class="danger" role="alert">children()</p>
 }
@@ -151,10 +174,21 @@ fn until_painted() {
 }
 
 view Steps() {
+  live plan = printing.plan
+
   <ol class="steps">
     <li><b>"Print"</b>" at 100% on thin A4 or Letter paper, and check the ruler on the sheet."</li>
-    <li><b>"Cut"</b>" round the strips. Leave them joined where they touch."</li>
-    <li><b>"Wrap"</b>" them round the ball’s middle in number order, and glue them there."</li>
+    if @plan.has_flaps() {
+      <li><b>"Cut"</b>" out each strip singly, with its flap and its numbered tag."</li>
+      <li>
+        <b>"Glue"</b>
+        " them round the ball’s middle in number order, snipping off each tag just before."
+        " Lay each strip on the flap of the one before, and tuck the last flap under strip 1."
+      </li>
+    } else {
+      <li><b>"Cut"</b>" round the strips. Leave them joined where they touch."</li>
+      <li><b>"Wrap"</b>" them round the ball’s middle in number order, and glue them there."</li>
+    }
     <li><b>"Smooth"</b>" each point toward its pole, matching the lines across the seams."</li>
     <li><b>"Hang"</b>" it from where the upper points meet."</li>
   </ol>
