@@ -23,15 +23,18 @@ fn can_print(tab: BrowserTab) -> Bool { tab.is_enabled(css("form .primary")) }
 fn has_sheet(tab: BrowserTab, caption: Str) -> Bool { tab.is_visible(role(:img, caption)) }
 
 test "a size and a count that the last version kept still stand" {
+  set_time_limit(2m)
   tab = open_still()
   tab.store(:local, "plan", `{"diameter":100,"strip_count":16}`)
   reload(tab)
   expect tab.value("Diameter in mm") == "100" and tab.attribute("16", "aria-pressed") == "true"
+  expect tab.value("Overlap in mm") == "0" and tab.value("Neck in mm") == "0"
   expect has_sheet(tab, "Strips 1 to 13 of 16, for a ball 100 mm across")
 }
 
 // Ten strips of 25.4 mm run from 1 to 255, and the first has its tips at 27.5 and 154.5.
 test "a way round is exact, and is remembered" {
+  set_time_limit(2m)
   tab = open_strips()
   tab.type("Way round in mm", "254")
   tab.click("10")
@@ -52,6 +55,7 @@ test "a way round is exact, and is remembered" {
 }
 
 test "a way round that can't be printed is refused, and leaves the sheet as it was" {
+  set_time_limit(2m)
   tab = open_strips()
   for typed in ["94", "472", "254.5", ""] {
     tab.type("Way round in mm", typed)
@@ -66,6 +70,7 @@ test "a way round that can't be printed is refused, and leaves the sheet as it w
 }
 
 test "a number that was left to stand isn't taken back" {
+  set_time_limit(2m)
   tab = open_strips()
   tab.type("Diameter in mm", "60")
   wait(3s)
@@ -74,6 +79,7 @@ test "a number that was left to stand isn't taken back" {
 }
 
 test "the fields follow another tab" {
+  set_time_limit(2m)
   (tab, other) = (open_strips(), open_strips())
   tab.type("Diameter in mm", "60")
   other.type("Way round in mm", "200")
@@ -97,6 +103,7 @@ fn colors_on_seams(tab: BrowserTab, asides: [F64]) -> List<TestColor> {
 }
 
 test "a bare ball's joined strips have only its own color between them, near the equator" {
+  set_time_limit(2m)
   tab = open_still()
   for name in ["Clear", "Unwrap & print"] { tab.click(name) }
   expect colors_on_seams(tab, [-0.1, 0.1]).all(it => it.a == 255 and color_named(it) == :midnight)
@@ -106,6 +113,7 @@ test "a bare ball's joined strips have only its own color between them, near the
 fn steps(tab: BrowserTab) -> Text { tab.texts(css(".steps b")).join(" ") }
 
 test "an overlap gives loose strips, and is remembered" {
+  set_time_limit(2m)
   tab = open_strips()
   expect tab.value("Overlap in mm") == "0" and steps(tab) == "Print Cut Wrap Smooth Hang"
   tab.type("Overlap in mm", "2.5")
@@ -115,7 +123,7 @@ test "an overlap gives loose strips, and is remembered" {
   for typed in ["3.5", "1.2", "-1", ""] {
     tab.type("Overlap in mm", typed)
     expect refusals(tab) == ["Enter 0 to 3, in steps of 0.5."] and not can_print(tab)
-    expect has_sheet(tab, "Strips 9 to 12 of 12, for a ball 80 mm across with an overlap of 2.5 mm")
+    expect has_sheet(tab, "Strips 9 to 12 of 12, for a ball 80 mm across (2.5 mm overlap)")
   }
 }
 
@@ -149,4 +157,50 @@ test "a flap has the next strip's colors, and the last has the first's" {
   }
 
   expect seen.size >= 2
+}
+
+fn too_wide(ball: Str, widest: Int) -> List<Text> {
+  [
+    "A neck can be a quarter of the diameter at most. For a ball {ball},"
+      + " enter a whole number from 0 to {widest}.",
+  ]
+}
+
+test "a neck of a quarter of the diameter is taken, and no more" {
+  set_time_limit(2m)
+  tab = open_strips()
+  tab.type("Neck in mm", "20")
+  reload(tab)
+  expect tab.value("Neck in mm") == "20" and can_print(tab)
+  for typed in ["21", "-1", "7.5", ""] {
+    tab.type("Neck in mm", typed)
+    expect refusals(tab) == too_wide("80 mm across", 20) and not can_print(tab)
+    expect has_sheet(tab, "Strips 1 to 12 of 12, for a ball 80 mm across (20 mm neck)")
+  }
+}
+
+test "a size that's too small for the neck waits until the neck is changed" {
+  set_time_limit(2m)
+  tab = open_strips()
+  tab.type("Neck in mm", "14")
+  tab.type("Diameter in mm", "50")
+  expect refusals(tab) == too_wide("50 mm across", 12) and not can_print(tab)
+  expect has_sheet(tab, "Strips 1 to 12 of 12, for a ball 80 mm across (14 mm neck)")
+
+  // The strips are 118.6 mm long, so they begin at y = 31.7. The first has its middle at x = 12.8.
+  expect [31.2, 32.0].map(y => sheet_at(tab, 14.2, y).a > 0) == [false, true]
+  tab.type("Neck in mm", "12")
+  expect refusals(tab).is_empty() and can_print(tab)
+  expect has_sheet(tab, "Strips 1 to 12 of 12, for a ball 50 mm across (12 mm neck)")
+  expect [49.0, 50.0].map(x => sheet_at(tab, x, 88.0).a > 0) == [false, true]
+}
+
+test "an arrow that goes too far leaves the sheet at the last value that was taken" {
+  set_time_limit(2m)
+  tab = open_strips()
+  tab.type("Neck in mm", "19")
+  tab.focus("Diameter in mm")
+  for _ in 0..5 { tab.press("down") }
+  expect tab.value("Diameter in mm") == "75" and not can_print(tab)
+  expect has_sheet(tab, "Strips 1 to 12 of 12, for a ball 76 mm across (19 mm neck)")
 }

@@ -72,7 +72,10 @@ pub fn caption(plan: Plan, sheet: Sheet) -> List<Text> {
   }
 
   ball = "{which} of {plan.strip_count}, for a ball {plan.size.label()}"
-  if plan.has_flaps() { [ball, "with an overlap of {plan.overlap()} mm"] } else { [ball] }
+  var extras = List<Text>()
+  if plan.has_flaps() { extras.push("{plan.overlap()} mm overlap") }
+  if plan.neck > 0 { extras.push("{plan.neck} mm neck") }
+  if extras.is_empty() { [ball] } else { [ball, "({extras.join(", ")})"] }
 }
 
 // The pen measures from the strip's middle, in radii of the ball, with y going up.

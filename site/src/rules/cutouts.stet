@@ -61,7 +61,12 @@ fn joined(strips: [Strip], first: Int, end: Int, chosen: Plan) -> Cutout {
 
   upper = gore.half_edge(end - first, join, gore.top)
   lower = gore.half_edge(end - first, -join, gore.bottom)
-  Cutout { edge: upper + lower.reversed(), blots: stacked(blots), is_cropped: false, labels }
+  Cutout {
+    edge: upper + lower.reversed(),
+    blots: stacked(blots),
+    is_cropped: chosen.neck > 0,
+    labels,
+  }
 }
 
 const tag_height = 6.0
@@ -118,7 +123,7 @@ fn Gore.new(chosen: Plan) -> Gore {
   Gore {
     radius,
     pitch: chosen.size.circumference() / F64(chosen.strip_count),
-    top: radius * pi / 2.0,
+    top: radius * pi / 2.0 - chosen.hole_radius(),
     bottom: -radius * pi / 2.0,
     overlap: chosen.overlap(),
   }

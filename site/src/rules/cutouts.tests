@@ -35,6 +35,12 @@ fn width_at(chosen: Plan, y: F64) -> F64 {
   chosen.size.circumference() / F64(chosen.strip_count) * (y / chosen.size.radius()).cos()
 }
 
+// Whether a strip should reach this height.
+fn is_on_strips(chosen: Plan, y: F64) -> Bool {
+  radius = chosen.size.radius()
+  y < 0.0 or 2.0 * radius * (y / radius).cos() > F64(chosen.neck)
+}
+
 // The point that a strip covers at this height, so far from its left edge.
 fn under(chosen: Plan, position: Int, y: F64, from_left: F64) -> Point {
   strips_along = F64(position) + from_left / width_at(chosen, y)
@@ -90,6 +96,11 @@ test "a loose strip shows the ball, and its flap shows the next strip" (
       y = degrees.to_radians() * chosen.size.radius()
       width = width_at(chosen, y)
       whole = width + min(F64(overlap_halves) / 2.0, width)
+      if not is_on_strips(chosen, y) {
+        expect span_at(cutout, y) == 0.0
+        continue
+      }
+
       for from_left in [0.02, width - 0.02, width + 0.02, (width + whole) / 2.0, whole - 0.02] {
         spot = vec2(from_left - width / 2.0, y)
         expect is_inside(cutout, spot)
@@ -124,6 +135,17 @@ fn tenths(lengths: [F64]) -> Text { lengths.map(it => it.to_fixed(1)).join(" ") 
 test "with an overlap of 2, a strip and its flap are as wide as the ticket says" {
   cutout = blank(:loose(4), Plan { overlap_halves: 4 })
   expect tenths([0.0, 42.0, 61.0].map(y => span_at(cutout, y))) == "22.9 12.4 1.9"
+}
+
+// How far a piece reaches above the equator, and below it.
+fn reach(cutout: Cutout) -> List<F64> {
+  (least, most) = cutout.bounds()
+  [most.y, -least.y]
+}
+
+test "with a neck of 14, a strip ends in a level edge" {
+  cutout = blank(:joined(0, 1), Plan { neck: 14 })
+  expect tenths(reach(cutout) + [span_at(cutout, reach(cutout)[0] - 1e-6)]) == "55.8 62.8 3.7"
 }
 
 test "each piece fits its berth, and a tag is outside the picture, with its number on it" (

@@ -6,7 +6,7 @@ pub table Measure | label: Str        | least: Int | most: Int {
   way_round       | "Way round in mm" | 95         | 471
 }
 
-pub data Entries { measure: Measure, size: Text, overlap: Text }
+pub data Entries { measure: Measure, size: Text, overlap: Text, neck: Text }
 
 pub fn Entries.of(chosen: Plan) -> Entries {
   (measure, size) = match chosen.size {
@@ -14,7 +14,7 @@ pub fn Entries.of(chosen: Plan) -> Entries {
     :around(way_round) => (Measure.way_round, Int(way_round))
   }
 
-  Entries { measure, size: "{size}", overlap: "{chosen.overlap()}" }
+  Entries { measure, size: "{size}", overlap: "{chosen.overlap()}", neck: "{chosen.neck}" }
 }
 
 pub fn Entries.ball_size(self) -> BallSize? {
@@ -31,9 +31,21 @@ pub fn Entries.overlap_halves(self) -> Overlap? {
   Overlap.of(try halves.to_int())
 }
 
-pub fn Entries.are_taken(self) -> Bool { @ball_size() is not none and @overlap_halves() is not none }
+pub fn Entries.neck_for(self, size: BallSize) -> Int? {
+  neck = try @neck.to_int()
+  if 0 <= neck <= size.widest_neck() { neck } else { none }
+}
+
+// A neck may be too wide for one size and right for another, so they're taken together.
+fn Entries.ball(self) -> (BallSize, Int)? {
+  size = try @ball_size()
+  (size, try @neck_for(size))
+}
+
+pub fn Entries.are_taken(self) -> Bool { @ball() is not none and @overlap_halves() is not none }
 
 // An entry that's refused leaves its part of the plan as it was.
 pub fn Entries.applied_to(self, before: Plan) -> Plan {
-  Plan { ..before, size: @ball_size() else before.size, overlap_halves: @overlap_halves() else before.overlap_halves }
+  (size, neck) = @ball() else (before.size, before.neck)
+  Plan { ..before, size, neck, overlap_halves: @overlap_halves() else before.overlap_halves }
 }

@@ -19,6 +19,14 @@ pub fn BallSize.circumference(self) -> F64 {
 
 pub fn BallSize.radius(self) -> F64 { @circumference() / tau }
 
+// A quarter of the diameter, rounded down. 355/113 is pi, to seven figures.
+pub fn BallSize.widest_neck(self) -> Int {
+  match self {
+    :across(diameter) => diameter / 4
+    :around(way_round) => 113 * way_round / (355 * 4)
+  }
+}
+
 pub fn BallSize.label(self) -> Text {
   match self {
     :across(diameter) => "{diameter} mm across"
@@ -29,12 +37,20 @@ pub fn BallSize.label(self) -> Text {
 // In halves of a millimeter.
 pub type Overlap = Int where 0 <= it <= 6
 
-pub data Plan { size: BallSize = :across(80), strip_count: StripCount = 12, overlap_halves: Overlap = 0 }
+pub data Plan {
+  size: BallSize = :across(80),
+  strip_count: StripCount = 12,
+  overlap_halves: Overlap = 0,
+  neck: Int = 0,
+} where 0 <= neck <= size.widest_neck()
 
 pub fn Plan.overlap(self) -> F64 { F64(@overlap_halves) / 2.0 }
 
 // Strips with flaps are printed apart, and the others stay joined.
 pub fn Plan.has_flaps(self) -> Bool { @overlap_halves > 0 }
+
+// How far it is over the ball from the top pole to the neck, whose width is taken straight across.
+pub fn Plan.hole_radius(self) -> F64 { @size.radius() * (F64(@neck) / 2.0 / @size.radius()).asin() }
 
 pub Plan is Json {
   is_saved = true
@@ -46,3 +62,13 @@ pub Plan is Json {
 
 data PlanV1 { diameter: Diameter = 80, strip_count: StripCount = 12 }
 pub PlanV1 is Json
+
+test "the widest neck is a quarter of the diameter, however the size is given" {
+  for diameter in 30..=150 {
+    expect BallSize.across(diameter).widest_neck() == diameter / 4
+  }
+
+  for way_round in 95..=471 {
+    expect F64(BallSize.around(way_round).widest_neck()) == (F64(way_round) / pi / 4.0).floor()
+  }
+}

@@ -41,6 +41,10 @@ pub fn type_overlap(overlap: Str, event: TextEvent) {
   enter(Entries { ..@fields, overlap }, goes_on(event, overlap))
 }
 
+pub fn type_neck(neck: Str, event: TextEvent) {
+  enter(Entries { ..@fields, neck }, goes_on(event, neck))
+}
+
 // What the plan had when this number was begun, and when its last key came.
 var typing: (Entries, Moment)? = none
 const longest_pause = 2s

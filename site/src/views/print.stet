@@ -144,6 +144,7 @@ view SizeChoice() {
 
 view FitChoice() {
   live fields = printing.fields
+  live size = @fields.ball_size() else printing.plan.size
 
   <fieldset>
     <legend>"Fit"</legend>
@@ -160,6 +161,23 @@ view FitChoice() {
       />
     </label>
     if @fields.overlap_halves() is none { <Refusal>"Enter 0 to 3, in steps of 0.5."</Refusal> }
+    <label class="setting">
+      <span>"Neck in mm " <small>"Its width, or 0 for none"</small></span>
+      <input
+        type="number"
+        aria-label="Neck in mm"
+        min="0"
+        max={@size.widest_neck()}
+        value={@fields.neck}
+        on.input={printing.type_neck(value, event)}
+      />
+    </label>
+    if @fields.neck_for(@size) is none {
+      <Refusal>
+        "A neck can be a quarter of the diameter at most. For a ball {@size.label()},"
+        " enter a whole number from 0 to {@size.widest_neck()}."
+      </Refusal>
+    }
   </fieldset>
 }
 
@@ -189,7 +207,18 @@ view Steps() {
       <li><b>"Cut"</b>" round the strips. Leave them joined where they touch."</li>
       <li><b>"Wrap"</b>" them round the ball’s middle in number order, and glue them there."</li>
     }
-    <li><b>"Smooth"</b>" each point toward its pole, matching the lines across the seams."</li>
-    <li><b>"Hang"</b>" it from where the upper points meet."</li>
+    <li>
+      <b>"Smooth"</b>
+      if @plan.neck > 0 {
+        " the level ends up to the neck and the points down,"
+      } else {
+        " each point toward its pole,"
+      }
+      " matching the lines across the seams."
+    </li>
+    <li>
+      <b>"Hang"</b>
+      if @plan.neck > 0 { " it by its neck." } else { " it from where the upper points meet." }
+    </li>
   </ol>
 }
