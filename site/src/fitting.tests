@@ -29,6 +29,7 @@ test "a size and a count that the last version kept still stand" {
   reload(tab)
   expect tab.value("Diameter in mm") == "100" and tab.attribute("16", "aria-pressed") == "true"
   expect tab.value("Overlap in mm") == "0" and tab.value("Neck in mm") == "0"
+  expect not tab.is_checked("Caps")
   expect has_sheet(tab, "Strips 1 to 13 of 16, for a ball 100 mm across")
 }
 
@@ -203,4 +204,38 @@ test "an arrow that goes too far leaves the sheet at the last value that was tak
   for _ in 0..5 { tab.press("down") }
   expect tab.value("Diameter in mm") == "75" and not can_print(tab)
   expect has_sheet(tab, "Strips 1 to 12 of 12, for a ball 76 mm across (19 mm neck)")
+}
+
+// The caps are 27.9 mm across, and have their middles at y = 145.9, and x = 110 and 146.
+test "caps go under the last strips, only the top one has a hole, and they're remembered" {
+  set_time_limit(2m)
+  tab = open_strips()
+  tab.type("Overlap in mm", "2")
+  tab.click("Caps")
+  tab.type("Neck in mm", "14")
+  reload(tab)
+  expect tab.is_checked("Caps") and tab.is_enabled("Print 2 sheets")
+  expect has_sheet(
+    tab,
+    "Strips 9 to 12 of 12, for a ball 80 mm across (2 mm overlap, caps, 14 mm neck)",
+  )
+  expect steps(tab) == "Print Cut Glue Smooth Cap Hang" and tab.has_text(css(".steps"), "hole")
+  across = [-14.5, -13.6, -7.4, -6.5, 0.0, 13.6, 14.5]
+  expect across.map(x => sheet_at(tab, 110.04 + x, 145.9, sheet: 2).a > 0)
+    == [false, true, true, false, false, true, false]
+  expect across.map(x => sheet_at(tab, 145.96 + x, 145.9, sheet: 2).a > 0)
+    == [false, true, true, true, true, true, false]
+
+  tab.type("Neck in mm", "0")
+  expect not tab.has_text(css(".steps"), "hole") and not tab.has_text(css(".steps"), "neck")
+}
+
+test "caps that don't fit under the strips get a sheet of their own" {
+  set_time_limit(2m)
+  tab = open_strips()
+  tab.click("Caps")
+  expect tab.is_enabled("Print 1 sheet") and steps(tab) == "Print Cut Wrap Smooth Cap Hang"
+  tab.type("Diameter in mm", "150")
+  expect tab.is_enabled("Print 4 sheets")
+  expect has_sheet(tab, "Caps for 12 strips, for a ball 150 mm across (caps)")
 }

@@ -31,7 +31,7 @@ fn piece(pen: Pen, berth: Berth, cutout: Cutout, paper: Color) {
   pen.stroke_style = pencil
   pen.line_width = 0.3
   pen.line_join = :round
-  trace_loops(pen, [cutout.edge, cutout.tag])
+  trace_loops(pen, [cutout.edge, cutout.hole, cutout.tag])
   pen.stroke()
   if not cutout.tag.is_empty() { tag(pen, cutout.tag) }
   picture(pen, cutout, paper)
@@ -56,7 +56,7 @@ fn tag(pen: Pen, corners: List<Flat>) {
 fn picture(pen: Pen, cutout: Cutout, paper: Color) {
   pen.save()
   pen.fill_style = paper.hex
-  trace_loops(pen, [cutout.edge])
+  trace_loops(pen, [cutout.edge, cutout.hole])
   pen.fill()
   if cutout.is_cropped { pen.clip() }
   ink(pen, cutout.blots)
@@ -65,15 +65,16 @@ fn picture(pen: Pen, cutout: Cutout, paper: Color) {
 
 // The last line has to be short, since the ruler is beside it.
 pub fn caption(plan: Plan, sheet: Sheet) -> List<Text> {
-  which = if sheet.end == sheet.first + 1 {
-    "Strip {sheet.end}"
-  } else {
-    "Strips {sheet.first + 1} to {sheet.end}"
+  which = match sheet.end - sheet.first {
+    0 => "Caps for {plan.strip_count} strips"
+    1 => "Strip {sheet.end} of {plan.strip_count}"
+    else => "Strips {sheet.first + 1} to {sheet.end} of {plan.strip_count}"
   }
 
-  ball = "{which} of {plan.strip_count}, for a ball {plan.size.label()}"
+  ball = "{which}, for a ball {plan.size.label()}"
   var extras = List<Text>()
   if plan.has_flaps() { extras.push("{plan.overlap()} mm overlap") }
+  if plan.has_caps { extras.push("caps") }
   if plan.neck > 0 { extras.push("{plan.neck} mm neck") }
   if extras.is_empty() { [ball] } else { [ball, "({extras.join(", ")})"] }
 }

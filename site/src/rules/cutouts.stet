@@ -1,19 +1,22 @@
 // The pieces of paper that are cut out and glued on, made from the unwrapped strips. They're
 // measured in millimeters, with y going up.
-import math { pi }
+import math { pi, tau }
 import vectors { vec2 }
 
 import ./gores { Blot, Flat, Strip }
 import ./plan { Plan }
-import ./sheets { Part, tag_width }
+import ./sheets { Part, Pole, tag_width }
 
 // The middle of the text's baseline is at `foot`.
 pub data Label { text: Text, foot: Flat }
 
-// The picture is inside `edge`. If `is_cropped`, the blots go on past it, and the rest isn't shown.
+// The picture is inside `edge`, and outside any hole, which goes round the other way. If
+// `is_cropped`, the blots go on past those, and the rest of them isn't shown.
+//
 // A tag is blank paper that's cut out with the picture. It begins and ends on the edge.
 pub data Cutout {
   edge: List<Flat>,
+  hole: List<Flat> = [],
   blots: List<Blot>,
   is_cropped: Bool,
   labels: List<Label>,
@@ -24,6 +27,7 @@ pub fn Cutout.new(part: Part, strips: [Strip], chosen: Plan) -> Cutout {
   match part {
     :joined(first, end) => joined(strips, first, end, chosen)
     :loose(position) => loose(strips, position, chosen)
+    :cap(pole) => cap(strips, pole, chosen)
   }
 }
 
@@ -64,7 +68,7 @@ fn joined(strips: [Strip], first: Int, end: Int, chosen: Plan) -> Cutout {
   Cutout {
     edge: upper + lower.reversed(),
     blots: stacked(blots),
-    is_cropped: chosen.neck > 0,
+    is_cropped: chosen.has_caps or chosen.neck > 0,
     labels,
   }
 }
@@ -90,6 +94,50 @@ fn loose(strips: [Strip], position: Int, chosen: Plan) -> Cutout {
     labels: [Label { text: "{position + 1}", foot: vec2(tip - F64(tag_width) / 2.0, -1.2) }],
     tag: [root, vec2(tip, root.y), vec2(tip, -root.y), vec2(root.x, -root.y)],
   }
+}
+
+// The pole is at the origin. The strips' ink is gathered round it, so a line that leaves a strip
+// enters the cap at the matching spot.
+fn cap(strips: [Strip], pole: Pole, chosen: Plan) -> Cutout {
+  radius = chosen.size.radius()
+  var blots = List<Blot>()
+  for position, strip in strips {
+    middle = tau * (F64(position) + 0.5) / F64(strips.size) - pi
+    for blot in strip.blots {
+      loops = blot.loops
+        .filter(corners => corners.any(it => it.y * pole.north > 69.0.to_radians()))
+        .map(corners => corners.map(it => round_pole(it, middle, pole) * radius))
+      if not loops.is_empty() {
+        blots.push(Blot { layer: blot.layer, color: blot.color, loops })
+      }
+    }
+  }
+
+  Cutout {
+    edge: circle(chosen.cap_radius()),
+    hole: if pole == :top and chosen.neck > 0 {
+      circle(chosen.hole_radius()).reversed()
+    } else {
+      []
+    },
+    blots: stacked(blots),
+    is_cropped: true,
+    labels: [Label { text: pole.label, foot: vec2(0.0, chosen.cap_radius() + label_rise) }],
+  }
+}
+
+// A corner of the strip whose middle has this longitude, as it's seen from outside a pole. The
+// ball's right is still on the right, so its front is below the top pole, and above the bottom one.
+fn round_pole(corner: Flat, middle: F64, pole: Pole) -> Flat {
+  longitude = middle + corner.x / corner.y.cos()
+  vec2(longitude.sin(), -pole.north * longitude.cos()) * (pi / 2.0 - pole.north * corner.y)
+}
+
+fn circle(radius: F64) -> List<Flat> {
+  List.filled_by(180, i => {
+    angle = tau * F64(i) / 180.0
+    vec2(angle.cos(), angle.sin()) * radius
+  })
 }
 
 fn mapped(strip: Strip, move: fn(Flat) -> Flat) -> List<Blot> {
@@ -119,12 +167,13 @@ fn stacked(take blots: List<Blot>) -> List<Blot> {
 data Gore { radius: F64, pitch: F64, top: F64, bottom: F64, overlap: F64 }
 
 fn Gore.new(chosen: Plan) -> Gore {
-  radius = chosen.size.radius()
+  to_pole = chosen.size.circumference() / 4.0
+  reach = if chosen.has_caps { to_pole - chosen.cap_radius() + chosen.overlap() } else { to_pole }
   Gore {
-    radius,
+    radius: chosen.size.radius(),
     pitch: chosen.size.circumference() / F64(chosen.strip_count),
-    top: radius * pi / 2.0 - chosen.hole_radius(),
-    bottom: -radius * pi / 2.0,
+    top: min(reach, to_pole - chosen.hole_radius()),
+    bottom: -reach,
     overlap: chosen.overlap(),
   }
 }

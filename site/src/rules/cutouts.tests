@@ -4,7 +4,7 @@ import extra/space { Mat3 }
 import ./design { Color }
 import ./mark { Mark }
 import ./patch
-import ./places { Place, at, covers, is_filled, is_near_outline, surrounds_origin }
+import ./places { Place, at, covers, is_filled, is_near_outline }
 import ./sphere { Point }
 
 // A berry filling, and on top of it a wide gold line.
@@ -17,7 +17,7 @@ fn marks_through(corners: [Place]) -> List<Mark> {
 }
 
 fn is_inside(cutout: Cutout, spot: Flat) -> Bool {
-  surrounds_origin(cutout.edge.map(it => (it.x - spot.x, it.y - spot.y)))
+  is_filled([cutout.edge], spot) and (cutout.hole.is_empty() or not is_filled([cutout.hole], spot))
 }
 
 fn ink_at(cutout: Cutout, spot: Flat) -> Color? {
@@ -38,7 +38,13 @@ fn width_at(chosen: Plan, y: F64) -> F64 {
 // Whether a strip should reach this height.
 fn is_on_strips(chosen: Plan, y: F64) -> Bool {
   radius = chosen.size.radius()
-  y < 0.0 or 2.0 * radius * (y / radius).cos() > F64(chosen.neck)
+  past_rim = y.abs() - 70.0.to_radians() * radius
+  not is_in_neck(chosen, y / radius)
+    and (not chosen.has_caps or past_rim < F64(chosen.overlap_halves) / 2.0)
+}
+
+fn is_in_neck(chosen: Plan, latitude: F64) -> Bool {
+  latitude > 0.0 and 2.0 * chosen.size.radius() * latitude.cos() < F64(chosen.neck)
 }
 
 // The point that a strip covers at this height, so far from its left edge.
@@ -112,6 +118,34 @@ test "a loose strip shows the ball, and its flap shows the next strip" (
   }
 }
 
+// Someone outside the ball faces a pole, with the ball's east on their right.
+test "a cap shows the ball from outside, at true distances, except for the neck" (
+  any_plan: Plan,
+  pole: Pole,
+  corners: [Place; 4],
+) {
+  chosen = Plan { ..any_plan, has_caps: true }
+  center = if pole == :top { sphere.top } else { -sphere.top }
+  (right, up) = (sphere.east, center.cross(sphere.east))
+  marks = marks_through(corners)
+  cutout = cap(gores.unwrap(marks, chosen.strip_count), pole, chosen)
+  for degrees in [0.4, 3.1, 7.7, 13.9, 14.6, 17.0, 19.9, 20.1] {
+    for step in 0..15 {
+      // None of these is right on a seam, where `is_filled` can't say which loop has the spot.
+      bearing = (7.37 + 25.0 * F64(step)).to_radians()
+      (x, y) = (bearing.cos(), bearing.sin())
+      spot = vec2(x, y) * (degrees.to_radians() * chosen.size.radius())
+      point = sphere.walk(center, right * x + up * y, degrees.to_radians())
+
+      // The hole's edge is drawn in straight steps, which fall up to 0.003 mm short.
+      from_hole = spot.length() - chosen.hole_radius()
+      if -0.003 < from_hole < 0.0 { continue }
+      expect is_inside(cutout, spot) == (degrees < 20.0 and not is_in_neck(chosen, point.y.asin()))
+      expect degrees > 20.0 or shows(cutout, spot, marks, point)
+    }
+  }
+}
+
 fn blank(part: Part, chosen: Plan) -> Cutout {
   Cutout(part, gores.unwrap([], chosen.strip_count), chosen)
 }
@@ -146,6 +180,24 @@ fn reach(cutout: Cutout) -> List<F64> {
 test "with a neck of 14, a strip ends in a level edge" {
   cutout = blank(:joined(0, 1), Plan { neck: 14 })
   expect tenths(reach(cutout) + [span_at(cutout, reach(cutout)[0] - 1e-6)]) == "55.8 62.8 3.7"
+}
+
+// The width of a strip and its flap, its reach up and down, each cap's width, and each one's hole.
+fn measured(chosen: Plan) -> Text {
+  strip = blank(:loose(0), chosen)
+  caps = Pole.all.map(pole => blank(:cap(pole), chosen))
+  holes = caps.map(it => 2.0 * (it.hole.first()?.length() else 0.0))
+  tenths([span_at(strip, 0.0)] + reach(strip) + caps.map(it => span_at(it, 1e-6)) + holes)
+}
+
+test "with caps, the pieces have the sizes that the ticket gives" {
+  usual = Plan { overlap_halves: 4, has_caps: true, neck: 14 }
+  expect measured(usual) == "22.9 50.9 50.9 27.9 27.9 14.1 0.0"
+  expect sheets.all_for(usual).size == 2
+  small = Plan { size: :across(30), strip_count: 24, overlap_halves: 6, has_caps: true, neck: 7 }
+  expect measured(small) == "6.9 20.0 21.3 10.5 10.5 7.1 0.0"
+  large = Plan { size: :across(150), strip_count: 8, overlap_halves: 6, has_caps: true }
+  expect measured(large) == "61.9 94.6 94.6 52.4 52.4 0.0 0.0"
 }
 
 test "each piece fits its berth, and a tag is outside the picture, with its number on it" (

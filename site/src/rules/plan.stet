@@ -41,6 +41,7 @@ pub data Plan {
   size: BallSize = :across(80),
   strip_count: StripCount = 12,
   overlap_halves: Overlap = 0,
+  has_caps: Bool = false,
   neck: Int = 0,
 } where 0 <= neck <= size.widest_neck()
 
@@ -48,6 +49,9 @@ pub fn Plan.overlap(self) -> F64 { F64(@overlap_halves) / 2.0 }
 
 // Strips with flaps are printed apart, and the others stay joined.
 pub fn Plan.has_flaps(self) -> Bool { @overlap_halves > 0 }
+
+// A cap reaches 20 degrees from its pole.
+pub fn Plan.cap_radius(self) -> F64 { @size.circumference() / 18.0 }
 
 // How far it is over the ball from the top pole to the neck, whose width is taken straight across.
 pub fn Plan.hole_radius(self) -> F64 { @size.radius() * (F64(@neck) / 2.0 / @size.radius()).asin() }

@@ -12,8 +12,8 @@ pub const short_side = 188
 pub const head_room = 6
 pub const foot_room = 12
 
-// A sheet has the strips from `first` up to, but not including, `end`.
-pub data Sheet { key first: Int, end: Int }
+// A sheet has the strips from `first` up to, but not including, `end`, and may have both caps.
+pub data Sheet { key first: Int, end: Int, has_caps: Bool = false }
 
 // A loose strip's tag sticks out this far from its flap.
 pub const tag_width = 6
@@ -22,7 +22,15 @@ pub const tag_width = 6
 const cutting_line = 150
 const gap = 2500
 
-pub type Part = joined(first: Int, end: Int) | loose(position: Int)
+// The caps' labels go above them, and may be wider than they are.
+const cap_gap = 8000
+
+pub table Pole | label: Str | north: F64 {
+  top | "Top" | 1.0
+  bottom | "Bottom" | -1.0
+}
+
+pub type Part = joined(first: Int, end: Int) | loose(position: Int) | cap(Pole)
 
 // The room that's kept for a piece, in microns from the sheet's top left corner.
 pub data Berth { part: Part, left: Int, top: Int, width: Int, height: Int }
@@ -57,8 +65,11 @@ pub fn all_for(chosen: Plan) -> List<Sheet> {
   claim result[result.size - 1].end == chosen.strip_count
   claim every i in 1..result.size { result[i].first == result[i - 1].end }
 
-  // No sheet is blank, and none has more than fits across it.
-  claim every sheet in result { sheet.first < sheet.end and fits_across(sheet, chosen) }
+  // So are the caps, if there are any, on the last sheet.
+  claim every i, sheet in result { sheet.has_caps == (chosen.has_caps and i == result.size - 1) }
+
+  // No sheet is blank, and none has more than fits on it.
+  claim every sheet in result { (sheet.first < sheet.end or sheet.has_caps) and fits(sheet, chosen) }
 
   per_sheet = strips_per_sheet(chosen)
   var sheets = List<Sheet>(), first = 0
@@ -68,12 +79,31 @@ pub fn all_for(chosen: Plan) -> List<Sheet> {
     first = end
   }
 
+  if chosen.has_caps {
+    if not has_room_for_caps(chosen) { sheets.push(Sheet { first, end: first }) }
+    sheets[sheets.size - 1].has_caps = true
+  }
+
   sheets
 }
 
-spec fn fits_across(sheet: Sheet, chosen: Plan) -> Bool {
-  sheet.end - sheet.first <= strips_per_sheet(chosen)
+spec fn fits(sheet: Sheet, chosen: Plan) -> Bool {
+  0 <= sheet.end - sheet.first <= strips_per_sheet(chosen)
+    and (not sheet.has_caps or sheet.first == sheet.end or has_room_for_caps(chosen))
 }
+
+fn has_room_for_caps(chosen: Plan) -> Bool {
+  room = 1000 * (size_for(chosen.size).1 - head_room - foot_room)
+  strip_length(chosen) + cap_gap + cap_width(chosen) <= room
+}
+
+// Between the caps there are 140 degrees, and across one there are 40.
+fn strip_length(chosen: Plan) -> Int {
+  if not chosen.has_caps { return girth(chosen.size) / 2 }
+  (7 * girth(chosen.size)).ceil_div(18) + 1000 * chosen.overlap_halves
+}
+
+fn cap_width(chosen: Plan) -> Int { girth(chosen.size).ceil_div(9) }
 
 fn strips_per_sheet(chosen: Plan) -> Int {
   room = 1000 * size_for(chosen.size).0 - 2 * cutting_line
@@ -88,23 +118,37 @@ fn loose_width(chosen: Plan) -> Int {
   girth(chosen.size).ceil_div(chosen.strip_count) + 500 * chosen.overlap_halves + 1000 * tag_width
 }
 
-// The strips make one row, in the middle of the sheet.
+// The strips make one row, and the caps another below it. Together they're centered on the sheet.
 pub fn berths(sheet: Sheet, chosen: Plan) -> List<Berth> {
-  (across, down) = size_for(chosen.size)
+  middle = 500 * (head_room + size_for(chosen.size).1 - foot_room)
+  if sheet.first == sheet.end { return cap_row(middle - cap_width(chosen) / 2, chosen) }
+  if not sheet.has_caps { return strip_row(middle - strip_length(chosen) / 2, sheet, chosen) }
+  top = middle - (strip_length(chosen) + cap_gap + cap_width(chosen)) / 2
+  strip_row(top, sheet, chosen) + cap_row(top + strip_length(chosen) + cap_gap, chosen)
+}
+
+fn strip_row(top: Int, sheet: Sheet, chosen: Plan) -> List<Berth> {
+  (across, height) = (1000 * size_for(chosen.size).0, strip_length(chosen))
   count = sheet.end - sheet.first
-  height = girth(chosen.size) / 2
-  top = (1000 * (head_room + down - foot_room) - height) / 2
   if not chosen.has_flaps() {
     width = (count * girth(chosen.size)).ceil_div(chosen.strip_count)
     part = Part.joined(sheet.first, sheet.end)
-    return [Berth { part, left: (1000 * across - width) / 2, top, width, height }]
+    return [Berth { part, left: (across - width) / 2, top, width, height }]
   }
 
   width = loose_width(chosen)
-  left = (1000 * across + gap - count * (width + gap)) / 2
+  left = (across + gap - count * (width + gap)) / 2
   List.filled_by(count, i => {
     Berth { part: :loose(sheet.first + i), left: left + i * (width + gap), top, width, height }
   })
+}
+
+fn cap_row(top: Int, chosen: Plan) -> List<Berth> {
+  (middle, width) = (500 * size_for(chosen.size).0, cap_width(chosen))
+  [
+    Berth { part: :cap(:top), left: middle - cap_gap / 2 - width, top, width, height: width },
+    Berth { part: :cap(:bottom), left: middle + cap_gap / 2, top, width, height: width },
+  ]
 }
 
 expect all_for(Plan {}) == [Sheet { first: 0, end: 12 }]

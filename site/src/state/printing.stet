@@ -69,4 +69,6 @@ fn goes_on(event: TextEvent, text: Str) -> Bool {
     or (event.input_type == "insertText" and event.text != text)
 }
 
+pub fn set_caps(has_caps: Bool) { @saved.change(it => it.has_caps = has_caps) }
+
 pub fn set_strip_count(count: StripCount) { @saved.change(it => it.strip_count = count) }

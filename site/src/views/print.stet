@@ -162,6 +162,16 @@ view FitChoice() {
     </label>
     if @fields.overlap_halves() is none { <Refusal>"Enter 0 to 3, in steps of 0.5."</Refusal> }
     <label class="setting">
+      <span>"Caps " <small>"A disc for each pole"</small></span>
+      <input
+        type="checkbox"
+        role="switch"
+        aria-label="Caps"
+        checked={printing.plan.has_caps}
+        on.change={printing.set_caps(checked)}
+      />
+    </label>
+    <label class="setting">
       <span>"Neck in mm " <small>"Its width, or 0 for none"</small></span>
       <input
         type="number"
@@ -209,16 +219,32 @@ view Steps() {
     }
     <li>
       <b>"Smooth"</b>
-      if @plan.neck > 0 {
+      if @plan.has_caps {
+        " each level end toward its pole,"
+      } else if @plan.neck > 0 {
         " the level ends up to the neck and the points down,"
       } else {
         " each point toward its pole,"
       }
       " matching the lines across the seams."
     </li>
+    if @plan.has_caps {
+      <li>
+        <b>"Cap"</b>
+        " the poles. Cut out the two discs"
+        if @plan.neck > 0 { ", and the neck’s hole in Top" }
+        ". Glue Top at the strips’ upper ends and Bottom at their lower, turned so the lines match."
+      </li>
+    }
     <li>
       <b>"Hang"</b>
-      if @plan.neck > 0 { " it by its neck." } else { " it from where the upper points meet." }
+      if @plan.neck > 0 {
+        " it by its neck."
+      } else if @plan.has_caps {
+        " it from the middle of the top cap."
+      } else {
+        " it from where the upper points meet."
+      }
     </li>
   </ol>
 }
