@@ -13,6 +13,8 @@ import tempfile
 import threading
 import time
 
+A4, LETTER = (210, 297), (215.9, 279.4)
+
 
 class QuietHandler(http.server.SimpleHTTPRequestHandler):
     def log_message(self, *args):
@@ -104,8 +106,10 @@ class Page:
         self.point("Pressed", place, kind)
         self.point("Released", place, kind)
 
-    def print_to_pdf(self):
-        return base64.b64decode(self.send("Page.printToPDF", preferCSSPageSize=True)["data"])
+    def print_to_pdf(self, paper=LETTER):
+        inches = {"paperWidth": paper[0] / 25.4, "paperHeight": paper[1] / 25.4}
+        reply = self.send("Page.printToPDF", preferCSSPageSize=True, **inches)
+        return base64.b64decode(reply["data"])
 
 
 @contextlib.contextmanager

@@ -11,7 +11,7 @@ from browser import open_page
 MM_PER_POINT = 25.4 / 72
 MIDNIGHT = (0x17, 0x24, 0x5A)
 
-Shape = collections.namedtuple("Shape", "color corners")
+Shape = collections.namedtuple("Shape", "color corners loops clip")
 Label = collections.namedtuple("Label", "glyphs place right up")
 Strip = collections.namedtuple("Strip", "label middle width length shapes")
 
@@ -32,25 +32,29 @@ def transformed(outer, a, b, c, d, e, f):
 
 
 def read_page(stream):
-    """The filled shapes and the runs of text."""
-    shapes, labels, stack, corners = [], [], [], []
-    place, color = lambda x, y: complex(x, y) * MM_PER_POINT, None
+    """The filled shapes and the runs of text. A shape has the loops that it's clipped to, if any."""
+    shapes, labels, stack, loops = [], [], [], []
+    place, color, clip = lambda x, y: complex(x, y) * MM_PER_POINT, None, []
     for line in stream.decode("latin-1").splitlines():
         *words, operator = line.split(" ")
         if operator == "q":
-            stack.append((place, color))
+            stack.append((place, color, clip))
         elif operator == "Q":
-            place, color = stack.pop()
+            place, color, clip = stack.pop()
         elif operator == "cm":
             place = transformed(place, *map(float, words))
         elif operator == "rg":
             color = tuple(round(float(word) * 255) for word in words[-3:])
-        elif operator in ("m", "l"):
-            corners.append(place(*map(float, words)))
+        elif operator == "m":
+            loops.append([place(*map(float, words))])
+        elif operator == "l":
+            loops[-1].append(place(*map(float, words)))
         elif operator in ("f", "S", "n"):
-            if operator == "f" and corners:
-                shapes.append(Shape(color, corners))
-            corners = []
+            if operator == "f" and loops:
+                shapes.append(Shape(color, sum(loops, []), loops, clip))
+            if words == ["W"] and loops:
+                clip = loops
+            loops = []
         elif operator == "Tm":
             text = transformed(place, *map(float, words))
             labels.append(Label([], text(0, 0), text(1, 0) - text(0, 0), text(0, 1) - text(0, 0)))

@@ -111,6 +111,20 @@ test "a bare ball's joined strips have only its own color between them, near the
   expect sheet_at(tab, 23.28, 91.0 - 20.0).a == 0
 }
 
+// A few of the 55 spots are on the edge of some ink, and so have a blend of the ball's colors.
+test "a first visit gives Starlight's strips on one sheet, with no gray or white between them" {
+  set_time_limit(2m)
+  tab = open_strips()
+  expect tab.is_enabled("Print 1 sheet")
+  expect [1.9, 2.6, 253.4, 254.1].map(x => sheet_at(tab, x, 91.0).a > 0)
+    == [false, true, true, false]
+  expect [27.8, 28.5, 153.5, 154.2].map(y => sheet_at(tab, 12.8, y).a > 0)
+    == [false, true, true, false]
+  on_seams = colors_on_seams(tab, [0.0])
+  expect on_seams.all(it => it.a == 255 and (it.r, it.g, it.b) != (0x55, 0x50, 0x5f))
+  expect on_seams.count(it => color_named(it) is not none) > 45
+}
+
 fn steps(tab: BrowserTab) -> Text { tab.texts(css(".steps b")).join(" ") }
 
 test "an overlap gives loose strips, and is remembered" {

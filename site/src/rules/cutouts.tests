@@ -4,6 +4,7 @@ import extra/space { Mat3 }
 import ./design { Color }
 import ./mark { Mark }
 import ./patch
+import ./patterns { Pattern }
 import ./places { Place, at, covers, is_filled, is_near_outline }
 import ./sphere { Point }
 
@@ -118,31 +119,58 @@ test "a loose strip shows the ball, and its flap shows the next strip" (
   }
 }
 
-// Someone outside the ball faces a pole, with the ball's east on their right.
+// Spots that are so many degrees from a cap's middle, and the points that they're glued to. Someone
+// outside the ball is facing the pole, with the ball's east on their right.
+fn round_cap(pole: Pole, chosen: Plan, distances: [F64]) -> List<(Flat, Point)> {
+  center = if pole == :top { sphere.top } else { -sphere.top }
+  (right, up) = (sphere.east, center.cross(sphere.east))
+  distances.flat_map(degrees => {
+    List.filled_by(15, step => {
+      // None of these is right on a seam, where `is_filled` can't say which loop has the spot.
+      bearing = (7.37 + 25.0 * F64(step)).to_radians()
+      (x, y, away) = (bearing.cos(), bearing.sin(), degrees.to_radians())
+      (vec2(x, y) * (away * chosen.size.radius()), sphere.walk(center, right * x + up * y, away))
+    })
+  })
+}
+
 test "a cap shows the ball from outside, at true distances, except for the neck" (
   any_plan: Plan,
   pole: Pole,
   corners: [Place; 4],
 ) {
   chosen = Plan { ..any_plan, has_caps: true }
-  center = if pole == :top { sphere.top } else { -sphere.top }
-  (right, up) = (sphere.east, center.cross(sphere.east))
   marks = marks_through(corners)
   cutout = cap(gores.unwrap(marks, chosen.strip_count), pole, chosen)
-  for degrees in [0.4, 3.1, 7.7, 13.9, 14.6, 17.0, 19.9, 20.1] {
-    for step in 0..15 {
-      // None of these is right on a seam, where `is_filled` can't say which loop has the spot.
-      bearing = (7.37 + 25.0 * F64(step)).to_radians()
-      (x, y) = (bearing.cos(), bearing.sin())
-      spot = vec2(x, y) * (degrees.to_radians() * chosen.size.radius())
-      point = sphere.walk(center, right * x + up * y, degrees.to_radians())
+  expect round_cap(pole, chosen, [20.1]).all(((spot, _)) => not is_inside(cutout, spot))
+  for (spot, point) in round_cap(pole, chosen, [0.4, 3.1, 7.7, 13.9, 14.6, 17.0, 19.9]) {
+    expect shows(cutout, spot, marks, point)
 
-      // The hole's edge is drawn in straight steps, which fall up to 0.003 mm short.
-      from_hole = spot.length() - chosen.hole_radius()
-      if -0.003 < from_hole < 0.0 { continue }
-      expect is_inside(cutout, spot) == (degrees < 20.0 and not is_in_neck(chosen, point.y.asin()))
-      expect degrees > 20.0 or shows(cutout, spot, marks, point)
-    }
+    // The hole's edge is drawn in straight steps, which fall up to 0.003 mm short.
+    if -0.003 < spot.length() - chosen.hole_radius() < 0.0 { continue }
+    expect is_inside(cutout, spot) == not is_in_neck(chosen, point.y.asin())
+  }
+}
+
+test "Peppermint's swirls turn the same way on both caps as on the ball" {
+  chosen = Plan { overlap_halves: 4, has_caps: true, neck: 14 }
+  marks = mark.all_of(Pattern.peppermint.design())
+  spread_out = marks.map(it => {
+    patches = it.copies.flat_map(motion => it.ink().map(part => part.moved(motion)))
+    Mark { color: it.color, patches, copies: [Mat3.identity()] }
+  })
+
+  pole = each(Pole.all)
+  cutout = cap(gores.unwrap(marks, 12), pole, chosen)
+  seen = round_cap(pole, chosen, [11.0, 15.0, 19.0])
+  expect seen.all(((spot, point)) => shows(cutout, spot, spread_out, point))
+
+  // No turn of the cap would make its mirror image pass.
+  for degrees in 0..72 by 3 {
+    mirror = vec2(F64(degrees).to_radians().cos(), F64(degrees).to_radians().sin())
+    expect seen.any(((spot, _)) => {
+      ink_at(cutout, spot) != ink_at(cutout, spot - mirror * (2.0 * spot.dot(mirror)))
+    })
   }
 }
 

@@ -1,0 +1,178 @@
+#!/usr/bin/env python3
+"""Prints loose strips and caps to PDF, measures each piece, and glues them all onto a ball.
+
+It goes only by what's on the paper. The ball has dots of several sizes round both poles and along the
+equator, which aren't their own mirror image.
+"""
+import cmath
+import itertools
+import math
+import re
+
+from browser import A4, LETTER, open_page
+from printer import MIDNIGHT, MM_PER_POINT, pages
+
+ROSE, WHITE = (0xF4, 0xA3, 0xB4), (255, 255, 255)
+
+# A latitude, a longitude and a radius. A tetrahedron's turns give each dot eleven more.
+DOTS = [(1.30, 0.2, 0.07), (1.25, 0.9, 0.04), (-1.27, 0.3, 0.08), (-1.33, 1.1, 0.04), (0.1, 0.6, 0.2)]
+
+
+def at(latitude, longitude):
+    ring = math.cos(latitude)
+    return (ring * math.sin(longitude), math.sin(latitude), ring * math.cos(longitude))
+
+
+def copies(point):
+    """A tetrahedron's turns are the even shuffles of its corners."""
+    corners = [(0, 1, 0)] + [at(math.asin(-1 / 3), i * math.tau / 3) for i in range(3)]
+    weights = [0.75 * sum(a * b for a, b in zip(point, corner)) for corner in corners]
+    for order in itertools.permutations(range(4)):
+        if sum(a > b for a, b in itertools.combinations(order, 2)) % 2 == 0:
+            yield [sum(weights[i] * part for i, part in zip(order, axis)) for axis in zip(*corners)]
+
+
+DISCS = [(center, radius) for *place, radius in DOTS for center in copies(at(*place))]
+DESIGN = {
+    "symmetry": {"solid": "tetrahedron", "has_mirrors": False},
+    "paper": "midnight",
+    "strokes": [
+        {"shape": {"dot": dict(zip("xyz", at(*place)))}, "color": "rose", "width": size / 1.25, "reach": 0}
+        for *place, size in DOTS
+    ],
+}
+
+
+def drawn_at(point):
+    """The colors that the ball may have. Right by a dot's rim, that's either."""
+    outside = min(math.dist(center, point) - radius for center, radius in DISCS)
+    return {ROSE} if outside < -0.004 else {MIDNIGHT} if outside > 0.004 else {ROSE, MIDNIGHT}
+
+
+def surrounds(loops, place):
+    steps = (step for loop in loops for step in zip(loop, loop[1:] + loop))
+    return abs(sum(cmath.phase((to - place) / (start - place)) for start, to in steps)) > 3
+
+
+def box_of(corners, right=1):
+    """Its bottom left and top right corners, for someone who has `right` on their right."""
+    xs, ys = zip(*(((it / right).real, (it / right).imag) for it in corners))
+    return complex(min(xs), min(ys)), complex(max(xs), max(ys))
+
+
+class Piece:
+    """A place on a piece is measured from the bottom left of its picture, with its label upright."""
+
+    def __init__(self, picture, shapes, labels):
+        self.right = labels[0].right / abs(labels[0].right)
+        self.corner, far = box_of(picture.corners, self.right)
+        self.size, self.loops = far - self.corner, picture.loops
+        self.shapes = [(shape, *box_of(shape.corners)) for shape in shapes]
+
+        # A strip's tag is painted just before its picture.
+        before = shapes[shapes.index(picture) - 1]
+        self.tag = before.loops if before.color == WHITE and len(before.corners) < 6 else []
+        self.cut = picture.corners + sum(self.tag, [])
+        if self.tag:
+            (self.label,) = (it for it in labels if surrounds(self.tag, it.place))
+        else:
+            self.label = min(labels, key=lambda it: min(abs(it.place - at) for at in self.cut))
+            assert not surrounds(self.loops, self.label.place), "A cap's label is on it."
+        assert (self.label.up / self.right).imag > 0.99, "A label is flipped or turned."
+
+    def color_at(self, place):
+        place = (self.corner + place) * self.right
+        for shape, least, most in reversed(self.shapes):
+            is_near = least.real < place.real < most.real and least.imag < place.imag < most.imag
+            if is_near and surrounds(shape.loops, place):
+                if not shape.clip or surrounds(shape.clip, place):
+                    return shape.color
+        return WHITE
+
+
+def cut_out(pdf, paper):
+    for shapes, labels in pages(pdf):
+        pieces = [Piece(it, shapes, labels) for it in shapes if it.color == MIDNIGHT]
+        caption = next(it for it in labels if len(it.glyphs) > 30)
+        for piece in pieces:
+            least, most = box_of(piece.cut)
+            margin = min(least.real, least.imag, paper[0] - most.real, paper[1] - most.imag)
+            assert margin > 10, "A piece runs into the margin."
+            rise = min(((it - caption.place) / piece.right).imag for it in piece.cut)
+            assert rise > 5, "A piece is on the caption."
+        for a, b in itertools.combinations(pieces, 2):
+            assert min(abs(p - q) for p in a.cut for q in b.cut) > 2.3, "Two pieces are too close."
+        yield from pieces
+
+
+def check_strip(piece, position, radius, count, overlap, above, below):
+    pitch = math.tau * radius / count
+    assert abs(piece.size - complex(pitch + overlap, above + below)) < 0.1, f"A strip is {piece.size}."
+    for step in range(25):
+        y = -below + 0.1 + (above + below - 0.2) * step / 24
+        width = pitch * math.cos(y / radius)
+        whole, left = width + min(overlap, width), complex((pitch - width) / 2, below + y)
+        for x in [0.1, width / 2, width - 0.1, width + 0.1, whole - 0.1]:
+            point = at(y / radius, math.tau * (position + x / width) / count - math.pi)
+            assert piece.color_at(left + x) in drawn_at(point), f"Strip {position + 1} at {x}, {y}."
+
+        # The cutting line takes 0.15 mm.
+        assert piece.color_at(left + whole + 0.2) == WHITE, "There's ink past a flap."
+    for end in [-0.1, above + below + 0.1]:
+        assert piece.color_at(complex(pitch / 2, end)) == WHITE, "There's ink past a strip's end."
+
+
+def check_cap(piece, north, radius, hole):
+    """Seen from outside, east is counterclockwise round the top pole, and clockwise round the other."""
+    rim = math.radians(20) * radius
+    assert abs(piece.size - complex(2 * rim, 2 * rim)) < 0.1, f"A cap is {piece.size}."
+    places = [cmath.rect(rim * i / 10.05, j * 0.13) for i in range(1, 12) for j in range(48)]
+    seen = [(place, piece.color_at(piece.size / 2 + place)) for place in places]
+    assert all((color == WHITE) == (not hole < abs(place) < rim) for place, color in seen)
+
+    def matches(turn):
+        for place, color in seen:
+            point = at(north * (math.pi / 2 - abs(place) / radius), north * cmath.phase(place) + turn)
+            if color != WHITE and color not in drawn_at(point):
+                return False
+        return True
+
+    assert any(matches(math.radians(turn)) for turn in range(0, 120, 30)), "A cap doesn't match."
+
+
+def check(page, diameter, count, overlap, neck, above, below, hole):
+    plan = {"size": {"across": diameter}, "strip_count": count, "overlap_halves": 2 * overlap}
+    plan |= {"stet_version": 2, "has_caps": True, "neck": neck}
+    sheets = "[...document.querySelectorAll('.printout')].map(it => it.toDataURL()).join()"
+    for paper in [A4, LETTER]:
+        page.visit(plan=plan, design=DESIGN)
+        direct = page.print_to_pdf(paper)
+        width = float(re.search(rb"/MediaBox \[0 0 ([\d.]+)", direct)[1]) * MM_PER_POINT
+        assert abs(width - paper[0]) < 0.5, f"The paper is {width} mm wide."
+        *strips, top, bottom = cut_out(direct, paper)
+
+        # A font has its digits in order, so the first strip's 1 gives away the rest.
+        zero = strips[0].label.glyphs[0] - 1
+        numbers = ["".join(str(glyph - zero) for glyph in it.label.glyphs) for it in strips]
+        assert numbers == [str(i + 1) for i in range(count)], f"The strips are numbered {numbers}."
+        assert [len(it.label.glyphs) for it in (top, bottom)] == [len("Top"), len("Bottom")]
+        for position, strip in enumerate(strips):
+            check_strip(strip, position, diameter / 2, count, overlap, above, below)
+        check_cap(top, 1, diameter / 2, hole / 2)
+        check_cap(bottom, -1, diameter / 2, 0)
+
+    # Unwrap & print has the same sheets, and as many pages as its button says.
+    from_drawing = page.run(sheets)
+    page.visit(plan=plan, design=DESIGN)
+    page.click("Unwrap & print")
+    page.wait_until("document.querySelector('.printout')?.width > 300")
+    assert page.run(sheets) == from_drawing, "The browser's own Print gives other sheets."
+    promised = int(page.run("document.querySelector('form .primary').innerText").split()[1])
+    for pdf in [direct, page.print_to_pdf(A4), page.print_to_pdf(LETTER)]:
+        assert pdf.count(b"/MediaBox") == promised, f"The PDF doesn't have {promised} pages."
+
+
+with open_page() as page:
+    check(page, diameter=80, count=12, overlap=2, neck=14, above=50.87, below=50.87, hole=14.07)
+    check(page, diameter=30, count=24, overlap=3, neck=7, above=20.03, below=21.33, hole=7.06)
+    check(page, diameter=150, count=8, overlap=3, neck=0, above=94.63, below=94.63, hole=0)
