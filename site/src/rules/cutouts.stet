@@ -150,6 +150,10 @@ fn mapped(strip: Strip, move: fn(Flat) -> Flat) -> List<Blot> {
 // Ink that a seam divided is made one blot again. Filled apart, its halves would each cover part of
 // a pixel, and leave a hairline of the ball's color between them.
 fn stacked(take blots: List<Blot>) -> List<Blot> {
+  // Later ink is still on top, each layer is filled once, and no loop is lost or repeated.
+  claim every i in 1..result.size { result[i - 1].layer < result[i].layer }
+  claim result.sum(it => it.loops.size) == (old blots).sum(it => it.loops.size)
+
   blots.sort_by(blot => blot.layer)
   var layers = List<Blot>()
   for blot in take blots {

@@ -46,6 +46,14 @@ pub fn Entries.are_taken(self) -> Bool { @ball() is not none and @overlap_halves
 
 // An entry that's refused leaves its part of the plan as it was.
 pub fn Entries.applied_to(self, before: Plan) -> Plan {
+  claim result.strip_count == before.strip_count and result.has_caps == before.has_caps
+  claim result.overlap_halves == (@overlap_halves() else before.overlap_halves)
+  claim match (@ball_size(), @neck.to_int()) {
+    (some(size), some(neck)) if 0 <= neck <= size.widest_neck() =>
+      result.size == size and result.neck == neck
+    else => result.size == before.size and result.neck == before.neck and not @are_taken()
+  }
+
   (size, neck) = @ball() else (before.size, before.neck)
   Plan { ..before, size, neck, overlap_halves: @overlap_halves() else before.overlap_halves }
 }

@@ -37,11 +37,15 @@ pub fn unwrap(marks: [Mark], count: StripCount) -> List<Strip> {
   List.filled_by(count, position => strip_at(position, coats, count))
 }
 
-// A strip has one blot for each coat that reaches it, in the same order, and no other ink.
+// A strip has one blot for each coat that reaches it, in the same order, and no other ink. A blot's
+// layer says which coat it's of.
 spec fn shows(strip: Strip, position: Int, coats: [Coat], count: StripCount) -> Bool {
   reaching = coats.filter(coat => coat.reaches(position))
   strip.blots.size == reaching.size
     and every i, coat in reaching { is_blot_of(strip.blots[i], coat, position, count) }
+    and every blot in strip.blots {
+      0 <= blot.layer < coats.size and is_blot_of(blot, coats[blot.layer], position, count)
+    }
 }
 
 // A blot has its coat's color, and one loop for each piece that was cut for its strip.
@@ -70,7 +74,7 @@ fn strip_at(position: Int, coats: [Coat], count: StripCount) -> Strip {
 }
 
 fn blot_of(coat: Coat, layer: Int, position: Int, count: StripCount) -> Blot {
-  claim is_blot_of(result, coat, position, count)
+  claim is_blot_of(result, coat, position, count) and result.layer == layer
 
   pieces = coat.pieces.filter(piece => piece.strip == position)
   Blot { layer, color: coat.color, loops: pieces.map(piece => flatten(piece.outline, count)) }

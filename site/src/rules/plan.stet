@@ -21,6 +21,12 @@ pub fn BallSize.radius(self) -> F64 { @circumference() / tau }
 
 // A quarter of the diameter, rounded down. 355/113 is pi, to seven figures.
 pub fn BallSize.widest_neck(self) -> Int {
+  claim match self {
+    :across(diameter) => 4 * result <= diameter < 4 * (result + 1)
+    :around(way_round) =>
+      4 * result * 3_141_593 <= 1_000_000 * way_round < 4 * (result + 1) * 3_141_592
+  }
+
   match self {
     :across(diameter) => diameter / 4
     :around(way_round) => 113 * way_round / (355 * 4)

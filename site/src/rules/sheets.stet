@@ -26,8 +26,8 @@ const gap = 2500
 const cap_gap = 8000
 
 pub table Pole | label: Str | north: F64 {
-  top | "Top" | 1.0
-  bottom | "Bottom" | -1.0
+  top          | "Top"      | 1.0
+  bottom       | "Bottom"   | -1.0
 }
 
 pub type Part = joined(first: Int, end: Int) | loose(position: Int) | cap(Pole)
@@ -69,7 +69,7 @@ pub fn all_for(chosen: Plan) -> List<Sheet> {
   claim every i, sheet in result { sheet.has_caps == (chosen.has_caps and i == result.size - 1) }
 
   // No sheet is blank, and none has more than fits on it.
-  claim every sheet in result { (sheet.first < sheet.end or sheet.has_caps) and fits(sheet, chosen) }
+  claim every sheet in result { is_sound(sheet, chosen) }
 
   per_sheet = strips_per_sheet(chosen)
   var sheets = List<Sheet>(), first = 0
@@ -87,8 +87,9 @@ pub fn all_for(chosen: Plan) -> List<Sheet> {
   sheets
 }
 
-spec fn fits(sheet: Sheet, chosen: Plan) -> Bool {
-  0 <= sheet.end - sheet.first <= strips_per_sheet(chosen)
+fn is_sound(sheet: Sheet, chosen: Plan) -> Bool {
+  0 <= sheet.first <= sheet.end <= sheet.first + strips_per_sheet(chosen)
+    and (sheet.first < sheet.end or sheet.has_caps)
     and (not sheet.has_caps or sheet.first == sheet.end or has_room_for_caps(chosen))
 }
 
@@ -106,6 +107,14 @@ fn strip_length(chosen: Plan) -> Int {
 fn cap_width(chosen: Plan) -> Int { girth(chosen.size).ceil_div(9) }
 
 fn strips_per_sheet(chosen: Plan) -> Int {
+  spec most = 1000 * size_for(chosen.size).0 - 300
+  claim result > 0
+  claim if chosen.has_flaps() {
+    result * (loose_width(chosen) + gap) <= most + gap
+  } else {
+    result * girth(chosen.size) <= most * chosen.strip_count
+  }
+
   room = 1000 * size_for(chosen.size).0 - 2 * cutting_line
   if chosen.has_flaps() {
     (room + gap) / (loose_width(chosen) + gap)
@@ -120,23 +129,88 @@ fn loose_width(chosen: Plan) -> Int {
 
 // The strips make one row, and the caps another below it. Together they're centered on the sheet.
 pub fn berths(sheet: Sheet, chosen: Plan) -> List<Berth> {
+  require is_sound(sheet, chosen)
+
+  // Each of the sheet's pieces has one berth, in order, which is large enough for it.
+  spec count = sheet.end - sheet.first
+  spec rows = if chosen.has_flaps() { count } else { min(count, 1) }
+  claim result.size == rows + (if sheet.has_caps { 2 } else { 0 })
+  claim every i, berth in result {
+    berth.part
+      == if i >= rows {
+        Part.cap(if i == rows { :top } else { :bottom })
+      } else if chosen.has_flaps() {
+        Part.loose(sheet.first + i)
+      } else {
+        Part.joined(sheet.first, sheet.end)
+      }
+  }
+
+  claim every berth in result { has_room(berth, chosen) and is_on_sheet(berth, chosen) }
+  claim every i, berth in result {
+    every j in 0..i { are_apart(result[j], berth) }
+  }
+
   middle = 500 * (head_room + size_for(chosen.size).1 - foot_room)
   if sheet.first == sheet.end { return cap_row(middle - cap_width(chosen) / 2, chosen) }
-  if not sheet.has_caps { return strip_row(middle - strip_length(chosen) / 2, sheet, chosen) }
+  if not sheet.has_caps {
+    return strip_row(middle - strip_length(chosen) / 2, sheet, chosen)
+  }
+
   top = middle - (strip_length(chosen) + cap_gap + cap_width(chosen)) / 2
   strip_row(top, sheet, chosen) + cap_row(top + strip_length(chosen) + cap_gap, chosen)
 }
 
+// A berth and its cutting line are on the paper, between the strips' numbers and the caption.
+spec fn is_on_sheet(berth: Berth, chosen: Plan) -> Bool {
+  is_within_sides(berth, chosen)
+    and 1000 * head_room <= berth.top
+    and berth.top + berth.height <= 1000 * (size_for(chosen.size).1 - foot_room)
+}
+
+spec fn is_within_sides(berth: Berth, chosen: Plan) -> Bool {
+  150 <= berth.left and berth.left + berth.width <= 1000 * size_for(chosen.size).0 - 150
+}
+
+// There are 2 mm between their cutting lines.
+spec fn are_apart(earlier: Berth, later: Berth) -> Bool {
+  earlier.left + earlier.width + 2300 <= later.left
+    or earlier.top + earlier.height + 2300 <= later.top
+}
+
+// These are the ticket's sizes, in degrees of the way round.
+spec fn has_room(berth: Berth, chosen: Plan) -> Bool {
+  (round, overlap) = (girth(chosen.size), 500 * chosen.overlap_halves)
+  is_long_enough = if chosen.has_caps {
+    360 * (berth.height - 2 * overlap) >= 140 * round
+  } else {
+    360 * berth.height >= 180 * round
+  }
+
+  match berth.part {
+    :joined(first, end) =>
+      is_long_enough and berth.width * chosen.strip_count >= (end - first) * round
+    :loose(_) =>
+      is_long_enough and (berth.width - overlap - 1000 * tag_width) * chosen.strip_count >= round
+    :cap(_) => 360 * min(berth.width, berth.height) >= 40 * round
+  }
+}
+
 fn strip_row(top: Int, sheet: Sheet, chosen: Plan) -> List<Berth> {
+  proved require is_sound(sheet, chosen)
+  claim every berth in result { is_within_sides(berth, chosen) }
+
   (across, height) = (1000 * size_for(chosen.size).0, strip_length(chosen))
   count = sheet.end - sheet.first
   if not chosen.has_flaps() {
     width = (count * girth(chosen.size)).ceil_div(chosen.strip_count)
+    prove width <= across - 300
     part = Part.joined(sheet.first, sheet.end)
     return [Berth { part, left: (across - width) / 2, top, width, height }]
   }
 
   width = loose_width(chosen)
+  prove count * (width + gap) <= across - 300 + gap
   left = (across + gap - count * (width + gap)) / 2
   List.filled_by(count, i => {
     Berth { part: :loose(sheet.first + i), left: left + i * (width + gap), top, width, height }
