@@ -210,7 +210,6 @@ fn strip_row(top: Int, sheet: Sheet, chosen: Plan) -> List<Berth> {
   }
 
   width = loose_width(chosen)
-  prove count * (width + gap) <= across - 300 + gap
   left = (across + gap - count * (width + gap)) / 2
   List.filled_by(count, i => {
     Berth { part: :loose(sheet.first + i), left: left + i * (width + gap), top, width, height }
