@@ -29,3 +29,11 @@ with open_page() as page:
     # Two clicks that were made during a wait arrive with no frame between them.
     page.run("button('24').click(); button('Print 1 sheet').click()")
     check_printed_once(page)
+
+    # Text that's no number is left behind in one of the size's fields, and the other is filled in.
+    for name, text in [("Diameter in mm", "e"), ("Way round in mm", "254")]:
+        page.click(name)
+        page.send("Input.insertText", text=text)
+        page.settle()
+    page.click("Print 1 sheet")
+    check_printed_once(page)

@@ -200,6 +200,7 @@ test "a size that's too small for the neck waits until the neck is changed" {
   tab.type("Neck in mm", "14")
   tab.type("Diameter in mm", "50")
   expect refusals(tab) == too_wide("50 mm across", 12) and not can_print(tab)
+  expect tab.is_visible("157 mm around")
   expect has_sheet(tab, "Strips 1 to 12 of 12, for a ball 80 mm across (14 mm neck)")
 
   // The strips are 118.6 mm long, so they begin at y = 31.7. The first has its middle at x = 12.8.

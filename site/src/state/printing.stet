@@ -15,6 +15,9 @@ pub live plan = @saved.value
 var typed: Entries? = none
 pub live fields = @typed else Entries.of(@plan)
 
+// This may be ahead of the plan, if it's waiting for a neck that fits.
+pub live typed_size = @fields.ball_size() else @plan.size
+
 // The size only scales the strips, so they needn't be cut again when it changes.
 live strip_count: StripCount = @plan.strip_count
 pub live strips = gores.unwrap(work.marks, @strip_count)

@@ -110,7 +110,9 @@ pub view PrintPanel() {
 
 // The measure that was given is in its field. The other field is empty, and hints at its value.
 view SizeChoice() {
-  live size = printing.plan.size
+  // A number field has no value while it holds text such as "8e", so only a new key will empty it.
+  var keys = [0, 0]
+  live size = printing.typed_size
   live fields = printing.fields
   live across = (2.0 * @size.radius()).to_fixed(1)
   live around = @size.circumference().to_fixed(0)
@@ -128,11 +130,15 @@ view SizeChoice() {
         {measure.label}
         <input
           type="number"
+          key={@keys[Int(measure)]}
           min={measure.least}
           max={measure.most}
           placeholder={if measure == :diameter { @across } else { @around }}
           value={if is_given { @fields.size } else { "" }}
-          on.input={printing.type_size(measure, value, event)}
+          on.input={
+            if not is_given and @fields.size == "" { @keys[Int(@fields.measure)] += 1 }
+            printing.type_size(measure, value, event)
+          }
         />
       </label>
       if is_given and @fields.ball_size() is none {
@@ -144,7 +150,7 @@ view SizeChoice() {
 
 view FitChoice() {
   live fields = printing.fields
-  live size = @fields.ball_size() else printing.plan.size
+  live size = printing.typed_size
 
   <fieldset>
     <legend>"Fit"</legend>
