@@ -1,6 +1,7 @@
 // A ball as its maker drew it. This is what gets saved. Strokes are kept as the hand made them, and
 // are snapped and copied afresh for whichever solid is chosen.
 import json { Json }
+import math { pi }
 
 import ./sphere { Point }
 import ./symmetry { Symmetry }
@@ -21,12 +22,14 @@ pub table Color | label: Str | hex: Literal {
 }
 
 pub const greatest_reach = 0.08
-pub const largest_ring = 1.45
+
+// The largest ring is a belt, which goes right round the ball and divides it in half.
+pub const belt_radius = pi / 2.0
 
 // A point of the ball, which may have been rounded to save space.
 pub type Spot = Point where 0.99 <= it.length_squared() <= 1.01
 pub type Spots = List<Spot> where it.size >= 2
-pub type Radius = F64 where 0.0 <= it <= largest_ring
+pub type Radius = F64 where 0.0 <= it <= belt_radius
 pub type Width = F64 where 0.001 <= it <= 0.2
 pub type Reach = F64 where 0.0 <= it <= greatest_reach
 

@@ -106,11 +106,30 @@ test "every pattern has the same colors on both sides of every seam" {
   }
 }
 
-test "the strips add up to the ball's area" (count: StripCount) {
-  edge = border(count)
+fn area_of(edge: [Flat]) -> F64 {
   var area = 0.0
   for i, corner in edge { area += corner.cross(edge[(i + 1) % edge.size]) / 2.0 }
-  expect (area * F64(count)).is_near(4.0 * pi, 0.005)
+  area
+}
+
+test "the strips add up to the ball's area" (count: StripCount) {
+  expect (area_of(border(count)) * F64(count)).is_near(4.0 * pi, 0.005)
+}
+
+// The filling stops 0.0018 short of the middle of its line, which leaves out an area of 0.011.
+test "a belt's filling takes half of the paper, on the side of its center" (
+  center: Place,
+  count: StripCount,
+) {
+  half = patch.disc(center.point(), pi / 2.0)
+  strips = strips_of([half], count)
+  var area = 0.0
+  for corners in strips.flat_map(it => it.blots).flat_map(it => it.loops) {
+    area += area_of(corners)
+  }
+
+  expect (area + 0.011).is_near(2.0 * pi, 0.005)
+  expect has_true_edges(half, count)
 }
 
 fn filled_mark(line: [Point], symmetry: Symmetry) -> Mark {

@@ -88,11 +88,10 @@ fn ink_of(stroke: Stroke, anchors: [Point], symmetry: Symmetry) -> (List<Patch>,
 
   ribbon = patch.ribbon(line, stroke.width)
   if not stroke.is_filled { return (ribbon, none) }
+  if stroke.shape is :ring(_, radius) { return (ribbon + [patch.disc(anchors[0], radius)], none) }
   (border, mirrors) = (closed_by_mirrors(line, symmetry), symmetry.mirrors())
   filling = patch.inside(border)
-  if stroke.shape is not :line(_) or not closes_along_mirror(border, mirrors) {
-    return (ribbon + [filling], none)
-  }
+  if not closes_along_mirror(border, mirrors) { return (ribbon + [filling], none) }
 
   // Copies that overlap are each filled alone too, or the two loops of a figure 8 could cancel.
   if crosses_mirror(filling.outline, mirrors) { return (ribbon + [filling], filling) }

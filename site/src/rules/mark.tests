@@ -1,7 +1,8 @@
 import json
+import math { pi }
 
 import ./design { Shape }
-import ./places { at, covers }
+import ./places { Place, at, covers }
 import ./solid { Solid }
 
 // The octahedron has a mirror at every 45 degrees of longitude.
@@ -65,6 +66,39 @@ test "a design reads back as it was written, and a point off the ball is refused
   text = json.encode(ball)
   expect json.try_decode<Design>(text) == ball
   expect json.try_decode<Design>(text.replace("1", "0")) is none
+}
+
+fn belt(center: Point, is_filled: Bool = false) -> Stroke {
+  stroke_of(:ring(center, pi / 2.0), is_filled: is_filled)
+}
+
+test "a belt reads back exactly, and a ring that's any larger is refused" {
+  ball = Design { symmetry: octahedron, paper: :pine, strokes: [belt(sphere.top)] }
+  text = json.encode(ball)
+  expect json.try_decode<Design>(text) == ball
+  larger = each("1.5707963267948968", "1.571", "3")
+  expect json.try_decode<Design>(text.replace("1.5707963267948966", larger)) is none
+}
+
+// The line reaches 0.01 to each side.
+test "a belt is as far from its center as from the opposite point, and fills its center's half" (
+  center: Place,
+  symmetry: Symmetry,
+  is_filled: Bool,
+) {
+  stroke = belt(center.point(), is_filled: is_filled)
+  (ink, snapped) = (Mark(stroke, symmetry).ink(), anchors_of(stroke, symmetry)[0])
+  for past_line in [-1.5, -0.7, -0.0101, -0.0099, 0.0, 0.0099, 0.0101, 0.7, 1.5] {
+    is_inked = past_line.abs() < 0.01 or (is_filled and past_line < 0.0)
+    for point in patch.circle(snapped, pi / 2.0 + past_line) {
+      expect covers(ink, point) == is_inked
+      expect ink.any(it => it.touches(point, 0.0)) == is_inked
+    }
+  }
+}
+
+test "a filled belt's copies cover the ball" (center: Place, symmetry: Symmetry, probe: Place) {
+  expect has_ink(Mark(belt(center.point(), is_filled: true), symmetry), probe.point())
 }
 
 test "a star is found by its filling, in any copy" {

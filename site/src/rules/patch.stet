@@ -48,10 +48,22 @@ pub fn Patch.touches(self, point: Point, slack: F64) -> Bool {
 pub fn inside(corners: [Point]) -> Patch {
   require not corners.is_empty()
 
-  // Long steps are divided first, or pulling in two far corners would swing the edge between them.
+  border = border_through(corners)
+  round_center(middle_of(border), border)
+}
+
+// The area inside a circle. A belt's line alone doesn't say which half of the ball that is.
+pub fn disc(center: Point, radius: F64) -> Patch {
+  round_center(center, border_through(circle(center, radius)))
+}
+
+// Long steps are divided first, or pulling in two far corners would swing the edge between them.
+fn border_through(corners: [Point]) -> List<Point> {
   way_back = sphere.in_short_steps([corners[0], corners[corners.size - 1]]).reversed()
-  border = sphere.in_short_steps(corners) + way_back[1..]
-  center = middle_of(border)
+  sphere.in_short_steps(corners) + way_back[1..]
+}
+
+fn round_center(center: Point, border: [Point]) -> Patch {
   outline = border.map(point => pull_toward(center, point))
   spread = outline.map(point => sphere.distance(center, point)).max() else 0.0
   Patch { outline: sphere.in_short_steps(outline), center, spread }

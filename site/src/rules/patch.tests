@@ -96,6 +96,12 @@ test "a loop that's within 89 degrees of some point is filled right up to its li
   expect shortfall(corners) <= 1e-9
 }
 
+// Rings stopped at 1.45 before there were belts, and were filled as any other loop is.
+test "a ring that was saved before there were belts has the filling that it had" (center: Place) {
+  radius = each(0.0, 0.01, 0.62, 1.45)
+  expect disc(center.point(), radius).outline == inside(circle(center.point(), radius)).outline
+}
+
 test "the eraser finds a filling that reaches the rim, and nothing opposite it" {
   filling = inside([at(0.0, 0.0), at(-30.0, -90.0), at(-30.0, 90.0), at(60.0, 90.0), at(90.0, 0.0)])
   expect filling.touches(at(15.0, 89.5), 0.02) and not filling.touches(-at(15.0, 89.5), 0.02)

@@ -1,6 +1,6 @@
 // A stroke that's still under the hand.
 import ./curve
-import ./design { Shape, largest_ring }
+import ./design { Radius, Shape, belt_radius }
 import ./sphere { Point }
 
 pub type Form = freehand | straight | ring
@@ -30,9 +30,14 @@ pub fn Sketch.shape(self) -> Shape {
   match @form {
     :freehand if @trail.size > 1 => design.line_through(@tidy_trail())
     :straight if span >= tremor * @pixel => design.line_through([@start(), @tip])
-    :ring if span >= tremor * @pixel => :ring(design.spot_at(@start()), min(span, largest_ring))
+    :ring if span >= tremor * @pixel => :ring(design.spot_at(@start()), ring_radius(span))
     else => :dot(design.spot_at(@start()))
   }
+}
+
+// No hand could stop at exactly a quarter turn, so a ring that comes near it is a belt.
+fn ring_radius(span: F64) -> Radius {
+  if span >= 85.0.to_radians() { belt_radius } else { span }
 }
 
 fn Sketch.tidy_trail(self) -> List<Point> {

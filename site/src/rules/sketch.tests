@@ -22,6 +22,23 @@ test "a straight line ignores the way that the hand went" {
   expect shape == design.line_through([at(0.0, 0.0), at(0.0, 20.0)])
 }
 
+// The radius, in degrees, of a ring that's drawn from the top through these latitudes.
+fn ring_through(latitudes: [F64]) -> F64 {
+  shape = shape_of(:ring, [sphere.top] + latitudes.map(latitude => at(latitude, 0.0)))
+  :ring(_, radius) = shape else panic("the Ring draws a ring")
+  radius.to_degrees()
+}
+
+test "a ring follows the pointer under 85 degrees, however far out it has been" {
+  degrees = each(10.0, 45.0, 83.0, 84.0, 84.999)
+  expect ring_through([90.0 - degrees]).is_near(degrees, 1e-9)
+  expect ring_through([0.0, -30.0, 90.0 - degrees]).is_near(degrees, 1e-9)
+}
+
+test "from 85 degrees on, a ring is a belt and gets no larger" {
+  expect ring_through([each(4.999, 4.0, 0.0, -30.0, -90.0)]) == 90.0
+}
+
 test "a freehand line needs no points along a straight stretch, and ends where the hand did" {
   shape = shape_of(:freehand, List.filled_by(101, i => at(0.0, F64(i) * 0.25)))
   expect shape == design.line_through([at(0.0, 0.0), at(0.0, 25.0)])
