@@ -1,5 +1,5 @@
 // Which copies of a mark get drawn. A mark is known here by its anchors, which are the points of a
-// line, or the center of a dot or a ring.
+// line, the center of a dot or a ring, or both centers of a belt that isn't filled.
 import ./sphere { Motion, Point }
 
 // One motion for each different copy.

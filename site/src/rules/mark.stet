@@ -1,6 +1,8 @@
 // What a stroke becomes on a ball with a given symmetry: its ink, and where the copies go.
+import math { pi }
+
 import ./copies
-import ./design { Color, Design, Stroke }
+import ./design { Color, Design, Stroke, belt_radius }
 import ./patch { Patch }
 import ./snap
 import ./sphere { Motion, Point }
@@ -24,7 +26,18 @@ pub fn Mark.new(stroke: Stroke, symmetry: Symmetry) -> Mark {
 
   anchors = anchors_of(stroke, symmetry)
   (patches, wedge) = ink_of(stroke, anchors, symmetry)
-  Mark { color: stroke.color, patches, wedge, copies: copies.distinct(anchors, symmetry.motions()) }
+  distinct = copies.distinct(landmarks_of(stroke, anchors), symmetry.motions())
+  Mark { color: stroke.color, patches, wedge, copies: distinct }
+}
+
+// The points that tell one copy from another. A belt is the same from either of its two centers,
+// as a line is from either end, unless a filling sets one half apart.
+fn landmarks_of(stroke: Stroke, anchors: [Point]) -> List<Point> {
+  if stroke.shape is :ring(_, radius) and radius == belt_radius and not stroke.is_filled {
+    return [anchors[0], -anchors[0]]
+  }
+
+  anchors
 }
 
 // A mark's ink and its copies both go by where the stroke is once it has been snapped.
@@ -32,7 +45,11 @@ spec fn is_mark_of(mark: Mark, stroke: Stroke, symmetry: Symmetry) -> Bool {
   anchors = anchors_of(stroke, symmetry)
   mark.color == stroke.color
     and identical((mark.patches, mark.wedge), ink_of(stroke, anchors, symmetry))
-    and copies.has_each_once(mark.copies, anchors, symmetry.motions())
+    and if stroke.shape is :ring(_, radius) and radius == pi / 2.0 and not stroke.is_filled {
+      copies.has_each_once(mark.copies, [anchors[0], -anchors[0]], symmetry.motions())
+    } else {
+      copies.has_each_once(mark.copies, anchors, symmetry.motions())
+    }
 }
 
 // All the ink of one copy.

@@ -97,6 +97,38 @@ test "a belt is as far from its center as from the opposite point, and fills its
   }
 }
 
+fn copy_counts(stroke: Stroke, has_mirrors: Bool) -> List<Int> {
+  Solid.all.map(solid => Mark(stroke, Symmetry { solid, has_mirrors }).copies.size)
+}
+
+// Every solid but the tetrahedron has its corners in opposite pairs.
+test "opposite corners share a belt, but not a filled one, or a ring that's nearly one" {
+  has_mirrors = each(true, false)
+  expect copy_counts(belt(sphere.top), has_mirrors) == [4, 4, 3, 10, 6]
+  expect copy_counts(belt(sphere.top, is_filled: true), has_mirrors) == [4, 8, 6, 20, 12]
+  expect copy_counts(stroke_of(:ring(sphere.top, 1.57)), has_mirrors) == [4, 8, 6, 20, 12]
+}
+
+// With their mirrors, the same four solids take every point to its opposite.
+test "a belt in no special place has a copy for every motion, or for every two" {
+  stroke = Stroke { ..belt(at(20.0, 20.0)), reach: 0.0 }
+  expect copy_counts(stroke, false) == [12, 24, 24, 60, 60]
+  expect copy_counts(stroke, true) == [24, 24, 24, 60, 60]
+}
+
+test "each circle that a motion takes a belt to is drawn just once" (
+  center: Place,
+  symmetry: Symmetry,
+) {
+  stroke = belt(center.point())
+  (mark, snapped) = (Mark(stroke, symmetry), anchors_of(stroke, symmetry)[0])
+  line = patch.circle(snapped, pi / 2.0)
+  for motion in symmetry.motions() {
+    pole = motion.apply(snapped)
+    expect mark.copies.count(kept => line.all(it => kept.apply(it).dot(pole).abs() < 1e-9)) == 1
+  }
+}
+
 test "a filled belt's copies cover the ball" (center: Place, symmetry: Symmetry, probe: Place) {
   expect has_ink(Mark(belt(center.point(), is_filled: true), symmetry), probe.point())
 }
