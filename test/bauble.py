@@ -10,9 +10,7 @@ import math
 import re
 
 from browser import A4, LETTER, open_page
-from printer import MIDNIGHT, MM_PER_POINT, pages
-
-ROSE, WHITE = (0xF4, 0xA3, 0xB4), (255, 255, 255)
+from printer import MIDNIGHT, MM_PER_POINT, ROSE, WHITE, cut_out
 
 # A latitude, a longitude and a radius. A tetrahedron's turns give each dot eleven more.
 DOTS = [(1.30, 0.2, 0.07), (1.25, 0.9, 0.04), (-1.27, 0.3, 0.08), (-1.33, 1.1, 0.04), (0.1, 0.6, 0.2)]
@@ -47,62 +45,6 @@ def drawn_at(point):
     """The colors that the ball may have. Right by a dot's rim, that's either."""
     outside = min(math.dist(center, point) - radius for center, radius in DISCS)
     return {ROSE} if outside < -0.004 else {MIDNIGHT} if outside > 0.004 else {ROSE, MIDNIGHT}
-
-
-def surrounds(loops, place):
-    steps = (step for loop in loops for step in zip(loop, loop[1:] + loop))
-    return abs(sum(cmath.phase((to - place) / (start - place)) for start, to in steps)) > 3
-
-
-def box_of(corners, right=1):
-    """Its bottom left and top right corners, for someone who has `right` on their right."""
-    xs, ys = zip(*(((it / right).real, (it / right).imag) for it in corners))
-    return complex(min(xs), min(ys)), complex(max(xs), max(ys))
-
-
-class Piece:
-    """A place on a piece is measured from the bottom left of its picture, with its label upright."""
-
-    def __init__(self, picture, shapes, labels):
-        self.right = labels[0].right / abs(labels[0].right)
-        self.corner, far = box_of(picture.corners, self.right)
-        self.size, self.loops = far - self.corner, picture.loops
-        self.shapes = [(shape, *box_of(shape.corners)) for shape in shapes]
-
-        # A strip's tag is painted just before its picture.
-        before = shapes[shapes.index(picture) - 1]
-        self.tag = before.loops if before.color == WHITE and len(before.corners) < 6 else []
-        self.cut = picture.corners + sum(self.tag, [])
-        if self.tag:
-            (self.label,) = (it for it in labels if surrounds(self.tag, it.place))
-        else:
-            self.label = min(labels, key=lambda it: min(abs(it.place - at) for at in self.cut))
-            assert not surrounds(self.loops, self.label.place), "A cap's label is on it."
-        assert (self.label.up / self.right).imag > 0.99, "A label is flipped or turned."
-
-    def color_at(self, place):
-        place = (self.corner + place) * self.right
-        for shape, least, most in reversed(self.shapes):
-            is_near = least.real < place.real < most.real and least.imag < place.imag < most.imag
-            if is_near and surrounds(shape.loops, place):
-                if not shape.clip or surrounds(shape.clip, place):
-                    return shape.color
-        return WHITE
-
-
-def cut_out(pdf, paper):
-    for shapes, labels in pages(pdf):
-        pieces = [Piece(it, shapes, labels) for it in shapes if it.color == MIDNIGHT]
-        caption = next(it for it in labels if len(it.glyphs) > 30)
-        for piece in pieces:
-            least, most = box_of(piece.cut)
-            margin = min(least.real, least.imag, paper[0] - most.real, paper[1] - most.imag)
-            assert margin > 10, "A piece runs into the margin."
-            rise = min(((it - caption.place) / piece.right).imag for it in piece.cut)
-            assert rise > 5, "A piece is on the caption."
-        for a, b in itertools.combinations(pieces, 2):
-            assert min(abs(p - q) for p in a.cut for q in b.cut) > 2.3, "Two pieces are too close."
-        yield from pieces
 
 
 def check_strip(piece, position, radius, count, overlap, above, below):
@@ -155,6 +97,7 @@ def check(page, diameter, count, overlap, neck, above, below, hole):
         zero = strips[0].label.glyphs[0] - 1
         numbers = ["".join(str(glyph - zero) for glyph in it.label.glyphs) for it in strips]
         assert numbers == [str(i + 1) for i in range(count)], f"The strips are numbered {numbers}."
+        assert all(it.tag for it in strips) and not top.tag + bottom.tag, "Only strips have tags."
         assert [len(it.label.glyphs) for it in (top, bottom)] == [len("Top"), len("Bottom")]
         for position, strip in enumerate(strips):
             check_strip(strip, position, diameter / 2, count, overlap, above, below)

@@ -2,14 +2,16 @@
 
 A place on paper is a complex number, in millimeters, with the imaginary axis going up the page.
 """
+import cmath
 import collections
+import itertools
 import re
 import zlib
 
 from browser import open_page
 
 MM_PER_POINT = 25.4 / 72
-MIDNIGHT = (0x17, 0x24, 0x5A)
+MIDNIGHT, ROSE, WHITE = (0x17, 0x24, 0x5A), (0xF4, 0xA3, 0xB4), (255, 255, 255)
 
 Shape = collections.namedtuple("Shape", "color corners loops clip")
 Label = collections.namedtuple("Label", "glyphs place right up")
@@ -82,3 +84,59 @@ def joined_strips(pdf):
             is_upright = (label.right / right).real > 0.99 and (label.up / right).imag > 0.99
             assert is_upright, "A strip's number is flipped or turned."
             yield Strip(label, middle, (max(xs) - min(xs)) / len(tips), max(ys) - min(ys), shapes)
+
+
+def surrounds(loops, place):
+    steps = (step for loop in loops for step in zip(loop, loop[1:] + loop))
+    return abs(sum(cmath.phase((to - place) / (start - place)) for start, to in steps)) > 3
+
+
+def box_of(corners, right=1):
+    """Its bottom left and top right corners, for someone who has `right` on their right."""
+    xs, ys = zip(*(((it / right).real, (it / right).imag) for it in corners))
+    return complex(min(xs), min(ys)), complex(max(xs), max(ys))
+
+
+class Piece:
+    """A place on a piece is measured from the bottom left of its picture, with its label upright."""
+
+    def __init__(self, picture, shapes, labels):
+        self.right = labels[0].right / abs(labels[0].right)
+        self.corner, far = box_of(picture.corners, self.right)
+        self.size, self.loops = far - self.corner, picture.loops
+        self.shapes = [(shape, *box_of(shape.corners)) for shape in shapes]
+
+        # A strip's tag is painted first, then its dashes, and then the picture.
+        before = shapes[shapes.index(picture) - 2]
+        self.tag = before.loops if before.color == WHITE and len(before.corners) < 6 else []
+        self.cut = picture.corners + sum(self.tag, [])
+        if self.tag:
+            (self.label,) = (it for it in labels if surrounds(self.tag, it.place))
+        else:
+            self.label = min(labels, key=lambda it: min(abs(it.place - at) for at in self.cut))
+            assert not surrounds(self.loops, self.label.place), "A cap's label is on it."
+        assert (self.label.up / self.right).imag > 0.99, "A label is flipped or turned."
+
+    def color_at(self, place):
+        place = (self.corner + place) * self.right
+        for shape, least, most in reversed(self.shapes):
+            is_near = least.real < place.real < most.real and least.imag < place.imag < most.imag
+            if is_near and surrounds(shape.loops, place):
+                if not shape.clip or surrounds(shape.clip, place):
+                    return shape.color
+        return WHITE
+
+
+def cut_out(pdf, paper):
+    for shapes, labels in pages(pdf):
+        pieces = [Piece(it, shapes, labels) for it in shapes if it.color == MIDNIGHT]
+        caption = next(it for it in labels if len(it.glyphs) > 30)
+        for piece in pieces:
+            least, most = box_of(piece.cut)
+            margin = min(least.real, least.imag, paper[0] - most.real, paper[1] - most.imag)
+            assert margin > 10, "A piece runs into the margin."
+            rise = min(((it - caption.place) / piece.right).imag for it in piece.cut)
+            assert rise > 5, "A piece is on the caption."
+        for a, b in itertools.combinations(pieces, 2):
+            assert min(abs(p - q) for p in a.cut for q in b.cut) > 2.3, "Two pieces are too close."
+        yield from pieces
