@@ -156,6 +156,12 @@ test "a belt comes back exactly after a reload, from a file and from Earlier bal
   }
 }
 
+test "Help says how to draw a belt" {
+  tab = open_still()
+  tab.click("Help")
+  expect tab.has_text(css(".help"), "For a belt, choose Ring and drag a quarter of the way round")
+}
+
 // A file as it was saved before there were belts, with a ring round the top.
 fn file_with_ring(radius: Str) -> Text {
   `{"symmetry":{"solid":"tetrahedron","has_mirrors":true},"paper":"midnight","strokes":[`

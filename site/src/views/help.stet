@@ -36,6 +36,11 @@ view Tips() {
     <li><b>"For a petal,"</b>" leave a mirror with the Pen and curve back to the same one."</li>
     <li><b>"For a bead,"</b>" click where mirrors cross. Copies that coincide are drawn once."</li>
     <li>
+      <b>"For a belt,"</b>
+      " choose Ring and drag a quarter of the way round the ball. Begin at the top for one round"
+      " its middle."
+    </li>
+    <li>
       <b>"To turn the ball,"</b>" drag beside it, drag with Shift held, or use two fingers."
     </li>
     <li><b>"Try another solid"</b>" at any time. Your strokes are kept, and repeated its way."</li>
