@@ -1,4 +1,6 @@
 // A stroke that's still under the hand.
+import math { pi }
+
 import ./curve
 import ./design { Radius, Shape, belt_radius }
 import ./sphere { Point }
@@ -26,6 +28,15 @@ pub fn Sketch.move_to(edit self, point: Point) {
 
 // A press that went nowhere is a dot, whatever the form.
 pub fn Sketch.shape(self) -> Shape {
+  spec dragged = sphere.distance(@trail[0], @tip)
+  claim (result is :ring(_, _)) == (@form == :ring and dragged >= 4.0 * @pixel)
+
+  // Only where the hand is now counts, so a belt that's dragged back is a ring again.
+  claim if result is :ring(center, radius) {
+    identical(center, design.spot_at(@trail[0]))
+      and radius == if dragged >= 85.0.to_radians() { pi / 2.0 } else { dragged }
+  }
+
   span = sphere.distance(@start(), @tip)
   match @form {
     :freehand if @trail.size > 1 => design.line_through(@tidy_trail())
