@@ -76,3 +76,82 @@ three sheets.
 - **The waits under Limits are real.** At 120 copies, 40 scribbles took 45 seconds to print straight
   from the drawing, and 7 by way of Unwrap & print. At 150 mm in 24 strips with an overlap and caps,
   five filled belts took 25 seconds to unwrap, though they leave the ball one color.
+
+## 2027-01-08, second review, at bc40a42
+
+I worked the built page in Chromium, where the review above hadn't, and found four more bugs. None
+is in the geometry, and only the first comes up in ordinary drawing. I didn't try its three again.
+
+### What I tried
+
+- Drawing at a hand's speed, without waiting for the page, on empty and crowded balls.
+- 437 balls with points on poles, seams and opposite sides, and rings from nothing up to a belt.
+  The strips matched the screen at 12 million sampled points, away from edges.
+- 140 tight curls with the widest Pen, at three zooms. The ink had no holes, and Erase found each.
+- Over 10,000 random drags, pinches, keys, clicks and resizes, with the animations on. None raised
+  an error. Nor did settings that were changed and changed back within a frame.
+- Printing at five screen densities, and with a dark theme, backgrounds, landscape or a large
+  minimum font. Windows from 320 pixels wide, and high contrast.
+- Blocked storage, six unreadable balls at once, large unreadable balls, the first form of the kept
+  settings, Open from Unwrap & print, and a restart of the browser's graphics process.
+
+### Bugs, worst first
+
+**1. On a crowded ball, a stroke that's begun soon after another is kept in the wrong shape.**
+
+Open the ball of test/crowded.py, which is 40 scribbles at 120 copies. With the Pen, draw three
+circles 70 pixels across, taking 0.6 seconds over each and 0.3 between them. A script has to send
+the moves by the clock, without waiting for the page's replies.
+
+There should be three circles, as there are on an empty ball, or with 3 seconds between them.
+README.md says that the ink follows the stroke, and of drawing on a crowded ball only that it
+"turns jerkily".
+
+The first was a circle, and the other two were kept as dots, with a mouse and with a stylus. At 1.5
+seconds a circle, those two each lost over a fifth of their length. With 20 scribbles, the second
+lost between 5 and 17%. The page stops for about a second after each stroke on the ball of 40, but
+the browser had all 60 positions of each circle for it, in `getCoalescedEvents`. There's no notice.
+
+**2. With little room in storage, an unreadable earlier ball is lost before its notice is dismissed.**
+
+1. Have a current ball and five earlier ones, all different and of 750,000 characters each, which
+   leaves room for about 740,000 more. Cut the last five characters off one earlier ball.
+2. Open the page. It says "One of your earlier balls couldn't be read", and offers its text.
+3. Leave the notice up, press Clear, and reload.
+
+The notice should still offer the text. README.md says "It stays until it's dismissed, even after a
+reload".
+
+The notice was gone, and the text was nowhere in storage. Nothing had said that a save had failed.
+
+**3. After the browser's graphics process restarts, the page stays blank and prints a blank sheet.**
+
+Go to Unwrap & print, and send `Browser.crashGpuProcess` by the DevTools protocol. That stands in
+for a graphics driver's reset. Wait six seconds, by when each canvas has had `contextrestored`, and
+press "Print 1 sheet".
+
+The strips should be back, on the screen and on paper.
+
+The unwrapping and the sheet stayed empty, Print was enabled, and the PDF was one blank page. Going
+to Draw and back mends it. If the restart comes in Draw, a ball that isn't spinning has no color or
+ink until it's turned, and the patterns' pictures stay blank even then.
+
+**4. In a high contrast theme, all 24 color swatches are blank.**
+
+Open the page with `forced-colors: active`, which Windows' contrast themes set. I emulated it.
+
+Each swatch should show its color, and the chosen ones should be marked, since a swatch has no
+visible name.
+
+All 24 were the same empty outline, with none marked. The ball kept its colors, but a color can be
+found only by trying each swatch and reading the name above.
+
+### For the owner to decide
+
+- **A large unreadable ball can stop all saving.** With the storage of bug 2, and the current ball
+  cut short in place of an earlier one, even an empty ball "couldn't be saved on this device". That
+  went on after the notice was dismissed and after a reload.
+- **The warning that changes couldn't be saved comes only once.** After Dismiss, later strokes
+  failed to save with nothing on the page to show it.
+- **The up arrow in the empty size field jumps to the smallest ball.** At 80 mm, Way round shows a
+  gray 251, and one press of Up makes it 95, not 252.
