@@ -25,16 +25,27 @@ class Page:
     def __init__(self, process, address):
         self.process, self.address = process, address
         self.unread, self.last_id, self.tab, self.session = b"", 0, None, {}
+        self.unanswered = set()
 
-    def send(self, method, **params):
+    def post(self, method, **params):
+        """Sends a request without waiting for its reply."""
         self.last_id += 1
         request = {"id": self.last_id, "method": method, "params": params, **self.session}
         self.process.stdin.write(json.dumps(request).encode() + b"\0")
         self.process.stdin.flush()
-        while (reply := self.receive()).get("id") != self.last_id:
-            assert reply.get("method") != "Runtime.exceptionThrown", reply
-        assert "error" not in reply, (method, reply)
+        self.unanswered.add(self.last_id)
+
+    def catch_up(self):
+        """Waits for every reply that's owed, and returns the one that came last."""
+        while self.unanswered:
+            reply = self.receive()
+            assert reply.get("method") != "Runtime.exceptionThrown" and "error" not in reply, reply
+            self.unanswered.discard(reply.get("id"))
         return reply["result"]
+
+    def send(self, method, **params):
+        self.post(method, **params)
+        return self.catch_up()
 
     def receive(self):
         while b"\0" not in self.unread:
@@ -88,23 +99,46 @@ class Page:
             return [box.x + box.width / 2, box.y + box.height / 2]
         }})()""")
 
-    def point(self, action, place, kind="mouse"):
-        """The action is "Pressed", "Moved" or "Released", with the button down until the last."""
-        self.send(
-            "Input.dispatchMouseEvent",
-            type=f"mouse{action}",
-            x=place[0],
-            y=place[1],
-            button="left",
-            buttons=int(action != "Released"),
-            clickCount=1,
-            pointerType=kind,
-        )
+    def post_step(self, pointer, action, place):
+        """The pointer is "mouse", "stylus" or the number of a touch.
 
-    def click(self, name, kind="mouse"):
+        The action is "down", "move" or "up", or for touches "cancel", which ends them all.
+        """
+        if pointer in ("mouse", "stylus"):
+            self.post(
+                "Input.dispatchMouseEvent",
+                type={"down": "mousePressed", "move": "mouseMoved", "up": "mouseReleased"}[action],
+                x=place[0],
+                y=place[1],
+                button="left",
+                buttons=int(action != "up"),
+                clickCount=1,
+                pointerType="pen" if pointer == "stylus" else "mouse",
+            )
+        elif action == "cancel":
+            self.post("Input.dispatchTouchEvent", type="touchCancel", touchPoints=[])
+        else:
+            kind = {"down": "touchStart", "move": "touchMove", "up": "touchEnd"}[action]
+            touch = {"id": pointer, "x": place[0], "y": place[1]}
+            self.post("Input.dispatchTouchEvent", type=kind, touchPoints=[touch])
+
+    def step(self, pointer, action, place):
+        self.post_step(pointer, action, place)
+        self.catch_up()
+
+    def perform(self, steps):
+        """Takes each step once the page has dealt with the last."""
+        for step in steps:
+            self.step(*step)
+        self.settle()
+
+    def click(self, name):
         place = self.middle_of(name)
-        self.point("Pressed", place, kind)
-        self.point("Released", place, kind)
+        self.step("mouse", "down", place)
+        self.step("mouse", "up", place)
+
+    def strokes(self):
+        return self.run("JSON.parse(localStorage.design).strokes")
 
     def print_to_pdf(self, paper=LETTER):
         inches = {"paperWidth": paper[0] / 25.4, "paperHeight": paper[1] / 25.4}

@@ -3,10 +3,8 @@
 
 A page test's clock stands still while the page works, so it can't see a wait.
 """
-import math
-import random
-
 from browser import open_page
+from scribbles import scribbled
 
 # Notes, as each frame begins, the time, whether the notice is in view, and what the sheet has on it.
 RECORDER = """(function record() {
@@ -17,15 +15,6 @@ RECORDER = """(function record() {
     frames_seen.push([performance.now(), is_shown, sheet && sheet.length])
     if (is_recording) requestAnimationFrame(record)
 })()"""
-
-
-def scribble(dice):
-    x, y, heading, spots = dice.uniform(-0.5, 0.5), dice.uniform(-0.5, 0.5), 0, []
-    for _ in range(200):
-        heading += dice.uniform(-0.6, 0.6)
-        x, y = x + 0.02 * math.cos(heading), y + 0.02 * math.sin(heading)
-        spots.append({name: part / math.hypot(x, y, 1) for name, part in zip("xyz", (x, y, 1))})
-    return {"shape": {"line": spots}, "color": "gold", "width": 0.004, "reach": 0.04}
 
 
 def check_wait(page, name):
@@ -45,10 +34,7 @@ def check_wait(page, name):
         assert notice == (sheet != sheets[-1]), f"After {name}, the notice didn't go as they came."
 
 
-dice = random.Random(1)
-symmetry = {"solid": "icosahedron", "has_mirrors": True}
-design = {"symmetry": symmetry, "paper": "midnight", "strokes": [scribble(dice) for _ in range(40)]}
-with open_page(design=design) as page:
+with open_page(design=scribbled(40)) as page:
     check_wait(page, "Unwrap & print")
     check_wait(page, "24")
 

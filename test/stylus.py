@@ -13,23 +13,6 @@ LINE += [("stylus", "move", (400 + 30 * i, 300 + 5 * i * i)) for i in range(1, 5
 LINE += [("stylus", "up", (520, 380))]
 
 
-def perform(page, steps):
-    for pointer, action, place in steps:
-        if pointer == "stylus":
-            page.point({"down": "Pressed", "move": "Moved", "up": "Released"}[action], place, "pen")
-        elif action == "cancel":
-            page.send("Input.dispatchTouchEvent", type="touchCancel", touchPoints=[])
-        else:
-            kind = {"down": "touchStart", "move": "touchMove", "up": "touchEnd"}[action]
-            touch = {"id": pointer, "x": place[0], "y": place[1]}
-            page.send("Input.dispatchTouchEvent", type=kind, touchPoints=[touch])
-    page.settle()
-
-
-def strokes(page):
-    return page.run("JSON.parse(localStorage.design).strokes")
-
-
 def picture(page):
     return page.run("document.querySelector('#ink').toDataURL()")
 
@@ -38,28 +21,28 @@ def check_three_lines(page):
     page.visit()
     page.click("Clear")
     palm, slid = (560, 520), (600, 560)
-    perform(page, LINE)
+    page.perform(LINE)
     during = LINE[:2] + [(1, "down", palm)] + LINE[2:4] + [(1, "move", slid)] + LINE[4:]
-    perform(page, during + [(1, "up", slid)])
-    perform(page, [(1, "down", palm)] + LINE + [(1, "up", palm)])
-    lines = strokes(page)
+    page.perform(during + [(1, "up", slid)])
+    page.perform([(1, "down", palm)] + LINE + [(1, "up", palm)])
+    lines = page.strokes()
     assert len(lines) == 3, f"Three lines made {len(lines)} strokes."
     assert lines == [lines[0]] * 3 and "line" in lines[0]["shape"], lines
 
     # The ball hasn't turned if the same line lands in the same place.
-    perform(page, LINE)
-    assert strokes(page) == [lines[0]] * 4, "The ball has turned."
+    page.perform(LINE)
+    assert page.strokes() == [lines[0]] * 4, "The ball has turned."
 
     # The tap comes first, since Chromium may take one that follows a flick for stopping it.
-    perform(page, [(1, action, page.middle_of("Undo")) for action in ["down", "up"]])
-    assert len(strokes(page)) == 3, "A finger can't press a button."
-    perform(page, [(1, "down", palm), (1, "move", slid), (1, "up", slid)])
-    assert len(strokes(page)) == 4, "One finger doesn't draw."
+    page.perform([(1, action, page.middle_of("Undo")) for action in ["down", "up"]])
+    assert len(page.strokes()) == 3, "A finger can't press a button."
+    page.perform([(1, "down", palm), (1, "move", slid), (1, "up", slid)])
+    assert len(page.strokes()) == 4, "One finger doesn't draw."
     before = picture(page)
-    perform(page, [(1, "down", (400, 400)), (2, "down", (400, 500))])
-    perform(page, [(1, "move", (500, 400)), (2, "move", (500, 500))])
-    perform(page, [(1, "up", (500, 400)), (2, "up", (500, 500))])
-    assert len(strokes(page)) == 4 and picture(page) != before, "Two fingers don't turn the ball."
+    page.perform([(1, "down", (400, 400)), (2, "down", (400, 500))])
+    page.perform([(1, "move", (500, 400)), (2, "move", (500, 500))])
+    page.perform([(1, "up", (500, 400)), (2, "up", (500, 500))])
+    assert len(page.strokes()) == 4 and picture(page) != before, "Two fingers don't turn the ball."
 
 
 def with_hand(dice, alone, controls):
@@ -95,7 +78,7 @@ def outcome(page, tool, steps):
 
     # The page hears of no more touches once the browser has taken one to scroll or zoom.
     page.run("presses = 0; addEventListener('pointerdown', () => presses++, {capture: true})")
-    perform(page, steps)
+    page.perform(steps)
     assert page.run("presses") == sum(step[1] == "down" for step in steps), "A press went astray."
     chosen = "[...document.querySelectorAll('[aria-pressed=true], :checked')]"
     return {
