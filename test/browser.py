@@ -44,6 +44,7 @@ class Page:
         return reply["result"]
 
     def send(self, method, **params):
+        assert not self.unanswered, "A script has to catch up before it asks anything."
         self.post(method, **params)
         return self.catch_up()
 
