@@ -40,12 +40,26 @@ def outcome(page, tool, steps, stall_at=None):
     return page.strokes(), page.run("document.querySelector('#ink').toDataURL()")
 
 
-dice = random.Random(3)
-with open_page() as page:
-    wrong = []
+def check_any_gesture(page):
+    dice, wrong = random.Random(3), []
     for tool in ["Pen", "Line", "Ring", "Erase", "Turn"]:
         for pointer in ["mouse", "stylus", 1]:
             steps = gesture(dice, pointer, comes_back=True) + gesture(dice, pointer, comes_back=False)
             if outcome(page, tool, steps) != outcome(page, tool, steps, dice.randint(0, 1)):
                 wrong.append((tool, pointer))
     assert not wrong, f"A stall changed what these did: {wrong}"
+
+
+def check_older_browser(page):
+    """One that can't list the moves that it has merged still draws."""
+    steps = gesture(random.Random(4), "mouse", comes_back=False)
+    expected, _ = outcome(page, "Pen", steps)
+    page.visit(design=BALL)
+    page.run("delete PointerEvent.prototype.getCoalescedEvents")
+    page.perform(steps)
+    assert page.strokes() == expected and "line" in expected[1]["shape"]
+
+
+with open_page() as page:
+    check_any_gesture(page)
+    check_older_browser(page)

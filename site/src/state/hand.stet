@@ -1,4 +1,5 @@
 // What the pointer is doing on the stage.
+import browser
 import vectors { vec2 }
 import extra/gestures { Pointers }
 
@@ -89,6 +90,28 @@ fn is_bystander(event: PointerEvent) -> Bool { @sketch is not none and event.id 
 
 pub fn move(event: PointerEvent) {
   if is_bystander(event) { return }
+
+  // Two fingers are heard in turn, so one's whole path would seem to pinch against the other.
+  if @pointers.count() > 1 { return step_to(event) }
+  for step in steps_in(event) { step_to(step) }
+}
+
+// A busy page gets one event for many moves. Some browsers can't say what those were.
+fn steps_in(event: PointerEvent) -> List<PointerEvent> {
+  merged = browser.event_of(event.handle)?.as<browser.PointerEvent>() else return [event]
+  if not merged.supports("getCoalescedEvents") { return [event] }
+  steps = merged.get_coalesced_events().map(step => PointerEvent {
+    ..event,
+    x: event.x + step.client_x - event.client_x,
+    y: event.y + step.client_y - event.client_y,
+    client_x: step.client_x,
+    client_y: step.client_y,
+  })
+
+  if steps.is_empty() { [event] } else { steps }
+}
+
+fn step_to(event: PointerEvent) {
   pixel = vec2(event.x, event.y)
   @pointer = pixel
   motion = @pointers.move(event)
