@@ -100,7 +100,7 @@ class Page:
             return [box.x + box.width / 2, box.y + box.height / 2]
         }})()""")
 
-    def post_step(self, pointer, action, place):
+    def post_step(self, pointer, action, place, **more):
         """The pointer is "mouse", "stylus" or the number of a touch.
 
         The action is "down", "move" or "up", or for touches "cancel", which ends them all.
@@ -115,16 +115,17 @@ class Page:
                 buttons=int(action != "up"),
                 clickCount=1,
                 pointerType="pen" if pointer == "stylus" else "mouse",
+                **more,
             )
         elif action == "cancel":
-            self.post("Input.dispatchTouchEvent", type="touchCancel", touchPoints=[])
+            self.post("Input.dispatchTouchEvent", type="touchCancel", touchPoints=[], **more)
         else:
             kind = {"down": "touchStart", "move": "touchMove", "up": "touchEnd"}[action]
             touch = {"id": pointer, "x": place[0], "y": place[1]}
-            self.post("Input.dispatchTouchEvent", type=kind, touchPoints=[touch])
+            self.post("Input.dispatchTouchEvent", type=kind, touchPoints=[touch], **more)
 
-    def step(self, pointer, action, place):
-        self.post_step(pointer, action, place)
+    def step(self, pointer, action, place, **more):
+        self.post_step(pointer, action, place, **more)
         self.catch_up()
 
     def perform(self, steps):

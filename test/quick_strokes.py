@@ -1,7 +1,7 @@
 #!/usr/bin/env python3
 """Draws circles on a crowded ball by the clock, as a hand does, which doesn't wait for the page.
 
-A timed step is a number of seconds and a step, as in stylus.py. The ball's middle is at (468, 400).
+A timed step is a number of seconds and a step, as in hands.py. The ball's middle is at (468, 400).
 """
 import math
 import time

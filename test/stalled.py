@@ -1,7 +1,7 @@
 #!/usr/bin/env python3
 """Makes random gestures with each tool, on a page that keeps up and on one that has stalled.
 
-Both have to end with the same ball, turned the same way. Steps are as in stylus.py.
+Both have to end with the same ball, turned the same way. Steps are as in hands.py.
 """
 import random
 
