@@ -12,7 +12,7 @@ var is_latest = false
 
 task hear_pointers {
   window.on_pointerdown(event => press(event), capture: true)
-  window.on_pointermove(event => screen_out(event), capture: true)
+  window.on_pointermove(event => move(event), capture: true)
   window.on_pointerup(event => lift(event), capture: true)
   window.on_pointercancel(event => lift(event), capture: true)
   window.on_pointerleave(event => screen_out(event), capture: true)
@@ -27,24 +27,36 @@ task hear_pointers {
   // A stylus that's lifted in another window may never be reported.
   loop {
     await Window.wait_for(["blur"])
-    @contacts.set_stylus(false)
+    @contacts.set_stylus(false, window.performance.now())
   }
 }
 
 fn press(event: browser.PointerEvent) {
-  if event.pointer_type == "touch" { @contacts.touch(event.pointer_id) }
+  catch_up(event)
+  if event.pointer_type == "touch" { @contacts.touch(event.pointer_id, event.time_stamp) }
   if event.pointer_type == "pen" {
-    @contacts.set_stylus(true)
+    @contacts.set_stylus(true, event.time_stamp)
     hand.cancel()
   }
 
   screen_out(event)
 }
 
-fn lift(event: browser.PointerEvent) {
-  if event.pointer_type == "touch" { @contacts.lift(event.pointer_id) }
-  if event.pointer_type == "pen" { @contacts.set_stylus(false) }
+fn move(event: browser.PointerEvent) {
+  catch_up(event)
   screen_out(event)
+}
+
+fn lift(event: browser.PointerEvent) {
+  catch_up(event)
+  if event.pointer_type == "touch" { @contacts.lift(event.pointer_id) }
+  if event.pointer_type == "pen" { @contacts.set_stylus(false, event.time_stamp) }
+  screen_out(event)
+}
+
+// A finger that turns out to be a hand loses what it had begun, as it does when a stylus is heard.
+fn catch_up(event: browser.PointerEvent) {
+  if event.pointer_type == "touch" and @contacts.catch_up(event.time_stamp) { hand.cancel() }
 }
 
 fn screen_out(event: browser.PointerEvent) {
