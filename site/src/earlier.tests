@@ -155,3 +155,46 @@ test "a yes doesn't cover what another tab drew while the question was open" {
   tab.click("Replace")
   expect tally(tab) == "8 strokes, 792 copies" and tab.texts(row) == captions([2])
 }
+
+fn click_dots(tab: BrowserTab, count: Int, x: F64) {
+  for i in 0..count { drag(tab, [(x, 0.1 * F64(i))]) }
+}
+
+// The first tab has three dots, two of which it couldn't save. The second has since saved five.
+fn open_parted() -> (BrowserTab, BrowserTab) {
+  first = open_still()
+  make_my_dot(first)
+  first.set_storage_full(true)
+  click_dots(first, 2, -0.2)
+  first.set_storage_full(false)
+  second = open_still()
+  second.click("Clear")
+  click_dots(second, 5, 0.4)
+  expect tally(first).starts_with("3 strokes") and tally(second).starts_with("5 strokes")
+  (first, second)
+}
+
+test "a tab that couldn't save keeps both its own ball and another tab's, as it replaces them" {
+  set_time_limit(2m)
+  (first, second) = open_parted()
+  (name, count) = each(("Starlight", 8), ("Clear", 0))
+  first.click(name)
+  for _ in 0..2 {
+    for tab in [first, second] {
+      expect tab.count(css("dialog")) == 0 and tally(tab).starts_with("{count} strokes")
+      expect tab.texts(row) == captions([3, 5, 1])
+      tab.reload()
+    }
+  }
+}
+
+test "a tab that couldn't save keeps another tab's ball, as it goes on with its own" {
+  set_time_limit(2m)
+  (first, second) = open_parted()
+  count = each(4, 2)
+  if count == 4 { click_dots(first, 1, 0.6) } else { first.click("Undo") }
+  first.reload()
+  for tab in [first, second] {
+    expect tally(tab).starts_with("{count} strokes") and tab.texts(row) == captions([5, 1])
+  }
+}
