@@ -29,6 +29,17 @@ claim before work.swap(gone, _) {
 // Only an edit may go round that.
 claim never uses work.change_to except [work.add, work.erase, work.set_symmetry, work.set_paper]
 
+// Nor does any change save over a ball that another tab has drawn, unless that's among them too.
+// Once its maker has given it up, it's no longer found.
+claim before work.save(_) {
+  any work.other_ball() returned found {
+    match found {
+      none => true
+      some(other) => earlier.keep(other) returned true
+    }
+  }
+}
+
 table Step | label: Str {
   draw     | "Draw"
   print    | "Unwrap & print"

@@ -182,7 +182,7 @@ test "a tab that couldn't save keeps both its own ball and another tab's, as it 
   for _ in 0..2 {
     for tab in [first, second] {
       expect tab.count(css("dialog")) == 0 and tally(tab).starts_with("{count} strokes")
-      expect tab.texts(row) == captions([3, 5, 1])
+      expect tab.texts(row) == captions([5, 3, 1])
       tab.reload()
     }
   }
@@ -197,4 +197,67 @@ test "a tab that couldn't save keeps another tab's ball, as it goes on with its 
   for tab in [first, second] {
     expect tally(tab).starts_with("{count} strokes") and tab.texts(row) == captions([5, 1])
   }
+}
+
+test "another tab's ball that can't be kept is saved over only if its maker agrees" {
+  set_time_limit(2m)
+  (first, second) = open_parted()
+  first.set_storage_full(true)
+  first.click("Undo")
+  expect first.has_text(css("dialog"), "Another tab has saved a different ball")
+  first.click("Cancel")
+  expect tally(first).starts_with("3 strokes") and tally(second).starts_with("5 strokes")
+  click_dots(first, 1, 0.6)
+  first.click("Replace")
+
+  // One yes is enough, though that change couldn't be saved.
+  click_dots(first, 1, -0.6)
+  expect first.count(css("dialog")) == 0 and tally(first).starts_with("5 strokes")
+}
+
+test "a yes about another tab's ball doesn't cover the next one that it saves" {
+  set_time_limit(2m)
+  (first, second) = open_parted()
+  first.set_storage_full(true)
+  first.click("Undo")
+  first.set_storage_full(false)
+  click_dots(second, 1, 0.6)
+  first.click("Replace")
+  expect tally(second).starts_with("2 strokes") and first.texts(row) == captions([6, 1])
+}
+
+test "a ball that leaves the row during a question is put back before it's replaced" {
+  set_time_limit(2m)
+  (first, _) = open_parted()
+  first.click("Save")
+  ball = first.downloads()[0].text()
+  first.store(:local, "earlier/1", "\{\"serial\":7,\"ball\":{ball}}")
+  first.set_storage_full(true)
+  first.click("Clear")
+  first.set_storage_full(false)
+  first.store(:local, "earlier/1", "\{\"serial\":8,\"ball\":{two_strokes()}}")
+  first.click("Replace")
+  expect tally(first).starts_with("0 strokes") and first.texts(row) == captions([3, 2, 1])
+}
+
+test "a tab that has missed another's work keeps it when it draws, but not for an idle Undo" {
+  tab = open_still()
+  tab.store(:local, "design", two_strokes(), is_heard: false)
+  tab.press("ctrl+z")
+  expect tab.count(row) == 0
+  click_dots(tab, 2, 0.2)
+  expect tally(tab).starts_with("10 strokes") and tab.texts(row) == captions([2])
+}
+
+test "a tab that can save again doesn't take its own last save for another tab's" {
+  tab = open_still()
+  make_my_dot(tab)
+  if each(true, false) { tab.reload() }
+  for is_full in [true, false] {
+    tab.set_storage_full(is_full)
+    click_dots(tab, 2, -0.2)
+  }
+
+  tab.reload()
+  expect tally(tab).starts_with("5 strokes") and tab.count(row) == 0
 }

@@ -15,6 +15,8 @@ pub live row = shelf.row_of(@places)
 
 task load { @places = read_places() }
 
+pub fn has(ball: Design) -> Bool { @places.any(place => shelf.holds(place, ball)) }
+
 fn key_of(place: Int) -> Text { "{prefix}{place}" }
 
 fn read_places() -> Shelf { List.filled_by(place_count, place => read_place(place)) }
