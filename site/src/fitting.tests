@@ -254,3 +254,48 @@ test "caps that don't fit under the strips get a sheet of their own" {
   expect tab.is_enabled("Print 4 sheets")
   expect has_sheet(tab, "Caps for 12 strips, for a ball 150 mm across (caps)")
 }
+
+fn backspace_in(tab: BrowserTab, field: Str) {
+  tab.press_in(field, "end")
+  tab.press("backspace")
+}
+
+test "a slip in the neck doesn't take back the size" {
+  set_time_limit(2m)
+  tab = open_strips()
+  tab.type("Diameter in mm", "60")
+  wait(1s)
+  backspace_in(tab, "Neck in mm")
+  for key in ["1", "6"] { tab.press(key) }
+  expect refusals(tab) == too_wide("60 mm across", 15) and not can_print(tab)
+  expect has_sheet(tab, "Strips 1 to 12 of 12, for a ball 60 mm across")
+  if each(true, false) {
+    reload(tab)
+  } else {
+    for name in ["Draw", "Unwrap & print"] { tab.click(name) }
+  }
+
+  expect tab.value("Diameter in mm") == "60" and tab.value("Neck in mm") == "0"
+}
+
+test "a neck that's right joins the size that was typed just before" {
+  set_time_limit(2m)
+  tab = open_strips()
+  tab.type("Diameter in mm", "60")
+  wait(1s)
+  backspace_in(tab, "Neck in mm")
+  for key in ["1", "5"] { tab.press(key) }
+  expect has_sheet(tab, "Strips 1 to 12 of 12, for a ball 60 mm across (15 mm neck)")
+}
+
+test "a slip in the size doesn't take back the neck, and a refused neck takes back its own digits" {
+  set_time_limit(2m)
+  tab = open_strips()
+  tab.type("Neck in mm", "21")
+  expect has_sheet(tab, "Strips 1 to 12 of 12, for a ball 80 mm across")
+  tab.type("Neck in mm", "12")
+  wait(1s)
+  backspace_in(tab, "Diameter in mm")
+  expect tab.value("Diameter in mm") == "8" and not can_print(tab)
+  expect has_sheet(tab, "Strips 1 to 12 of 12, for a ball 80 mm across (12 mm neck)")
+}
