@@ -299,3 +299,14 @@ test "a slip in the size doesn't take back the neck, and a refused neck takes ba
   expect tab.value("Diameter in mm") == "8" and not can_print(tab)
   expect has_sheet(tab, "Strips 1 to 12 of 12, for a ball 80 mm across (12 mm neck)")
 }
+
+test "a size that waited for the neck isn't taken back by it, once it's on the sheet" {
+  set_time_limit(2m)
+  tab = open_strips()
+  tab.type("Neck in mm", "20")
+  tab.type("Diameter in mm", "60")
+  tab.type("Neck in mm", "12")
+  tab.press("3")
+  expect refusals(tab) == too_wide("60 mm across", 15) and not can_print(tab)
+  expect has_sheet(tab, "Strips 1 to 12 of 12, for a ball 60 mm across (12 mm neck)")
+}

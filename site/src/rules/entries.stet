@@ -6,6 +6,8 @@ pub table Measure | label: Str        | least: Int | most: Int {
   way_round       | "Way round in mm" | 95         | 471
 }
 
+pub type Field = size(Measure) | overlap | neck
+
 pub data Entries { measure: Measure, size: Text, overlap: Text, neck: Text }
 
 pub fn Entries.of(chosen: Plan) -> Entries {
@@ -56,4 +58,20 @@ pub fn Entries.applied_to(self, before: Plan) -> Plan {
 
   (size, neck) = @ball() else (before.size, before.neck)
   Plan { ..before, size, neck, overlap_halves: @overlap_halves() else before.overlap_halves }
+}
+
+// The plan after a key in one field, whose number was begun when the plan was `begun`. If that
+// number is refused, those that it passed through are taken back, as far as the other fields allow.
+pub fn Entries.after_key(self, field: Field, begun: Plan, before: Plan) -> Plan {
+  // Another field's part stays as it was, unless it becomes what that field holds.
+  claim field is :size(_) or result.size == before.size or result.size == @ball_size()
+  claim field is :neck or result.neck == before.neck or result.neck == @neck.to_int()
+  claim field is :overlap or result.overlap_halves == (@overlap_halves() else before.overlap_halves)
+
+  @applied_to(match field {
+    :size(_) if before.neck <= begun.size.widest_neck() => Plan { ..before, size: begun.size }
+    :neck if begun.neck <= before.size.widest_neck() => Plan { ..before, neck: begun.neck }
+    :overlap => Plan { ..before, overlap_halves: begun.overlap_halves }
+    else => before
+  })
 }

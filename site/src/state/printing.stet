@@ -2,7 +2,7 @@
 import storage
 
 import ../rules/design { Design }
-import ../rules/entries { Entries, Measure }
+import ../rules/entries { Entries, Field, Measure }
 import ../rules/gores { StripCount }
 import ../rules/plan { Plan }
 import ./work
@@ -37,33 +37,36 @@ pub fn forget_typing() {
 }
 
 pub fn type_size(measure: Measure, size: Str, event: TextEvent) {
-  enter(Entries { ..@fields, measure, size }, goes_on(event, size))
+  enter(:size(measure), Entries { ..@fields, measure, size }, goes_on(event, size))
 }
 
 pub fn type_overlap(overlap: Str, event: TextEvent) {
-  enter(Entries { ..@fields, overlap }, goes_on(event, overlap))
+  enter(:overlap, Entries { ..@fields, overlap }, goes_on(event, overlap))
 }
 
 pub fn type_neck(neck: Str, event: TextEvent) {
-  enter(Entries { ..@fields, neck }, goes_on(event, neck))
+  enter(:neck, Entries { ..@fields, neck }, goes_on(event, neck))
 }
 
-// What the plan had when this number was begun, and when its last key came.
-var typing: (Entries, Moment)? = none
+// The number that's being typed. `begun` is the plan as it was before its first key.
+data Typing { field: Field, begun: Plan, last_key: Moment }
+
+var typing: Typing? = none
 const longest_pause = 2s
 
 // Each key is taken at once, so 254.5 passes through 254. If a number ends up refused, those that
 // it passed through are taken back.
-fn enter(next: Entries, is_same_number: Bool) {
+fn enter(field: Field, next: Entries, is_same_number: Bool) {
   now = Clock.now()
-  before = match @typing {
-    some((begun, last_key)) if is_same_number and now - last_key < longest_pause => copy begun
-    else => Entries.of(@plan)
+  begun = match @typing {
+    some(it) if is_same_number and it.field == field and now - it.last_key < longest_pause =>
+      copy it.begun
+    else => copy @plan
   }
 
-  @typing = (before, now)
+  @typing = Typing { field, begun, last_key: now }
   @typed = next
-  @saved.change(it => it = next.applied_to(before.applied_to(it)))
+  @saved.change(it => it = next.after_key(field, begun, it))
 }
 
 // Whether a key changed part of what was in a field. Its arrows, or typing over it all, don't.
