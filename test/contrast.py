@@ -3,6 +3,7 @@
 import collections
 
 from browser import open_page
+from scribbles import scribbled
 
 PIXELS = """async png => {
     const bytes = Uint8Array.from(atob(png), it => it.charCodeAt(0))
@@ -93,6 +94,40 @@ def check_first_visit(page, scheme):
     assert swatches(page) == (ordinary, ["Snow ink", "Pine ball"]), "The marks don't move."
 
 
+def faults_in_choices(page):
+    """Tries each button that can be chosen, with the pointer on it and off."""
+    faults = []
+    for name in controls(page, "[aria-pressed], [aria-selected=true]"):
+        chosen = "[aria-pressed=true], [aria-selected=true]"
+        if name not in controls(page, chosen):
+            page.click(name)
+        for place in [page.middle_of(name), (640, 5)]:
+            page.send("Input.dispatchMouseEvent", type="mouseMoved", x=place[0], y=place[1])
+            rest(page)
+            box, words = controls(page, chosen)[name]
+            around = pixels(page, {"x": 640, "y": 5, "width": 1, "height": 1})[0]
+            if label_contrast(page, words) < 4.5 or contrast(background(pixels(page, box)), around) < 3:
+                faults.append(name)
+        if name == "Spin":
+            page.click(name)
+    return sorted(set(faults))
+
+
+def check_all_choices(page, scheme):
+    """Whatever is chosen stands out and can be read, and whatever stands for a color keeps it."""
+    page.visit(design=scribbled(0))
+    set_theme(page, scheme)
+    faults = faults_in_choices(page)
+    page.click("Unwrap & print")
+    rest(page)
+    faults += faults_in_choices(page)
+    (paper, _), *_ = controls(page, ".paper").values()
+    if background(pixels(page, {**paper, "height": 10})) != (255, 255, 255):
+        faults.append("the sheet's paper")
+    assert not faults, f"In {scheme}, these don't show plainly: {faults}"
+
+
 with open_page() as page:
     for scheme in ["light", "dark"]:
+        check_all_choices(page, scheme)
         check_first_visit(page, scheme)
