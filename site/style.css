@@ -230,6 +230,23 @@ h1 em { color: var(--gold) }
   .wait-notice { left: 50% }
 }
 
+/* A contrast theme replaces the page's colors, but the swatches and the paper have to keep theirs.
+   What's chosen is marked in the theme's own. */
+
+@media screen and (forced-colors: active) {
+  .toolbar button[aria-pressed=true]:enabled, .solids button[aria-pressed=true] {
+    background: Highlight;
+    box-shadow: none;
+    color: HighlightText;
+    outline-color: CanvasText;
+  }
+
+  .swatches input { forced-color-adjust: none; border-color: CanvasText; outline-color: CanvasText }
+  .swatches input:checked { box-shadow: 0 0 0 2px Canvas, 0 0 0 5px CanvasText }
+  .swatches input:focus-visible { outline-offset: 6px }
+  .paper { forced-color-adjust: none; outline: 1px solid CanvasText; box-shadow: none }
+}
+
 /* On paper there are only the sheets, at their true size. Every page is upright, since not all
    browsers will turn one, so a sideways sheet is turned to fit. */
 
