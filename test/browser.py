@@ -142,6 +142,15 @@ class Page:
     def strokes(self):
         return self.run("JSON.parse(localStorage.design).strokes")
 
+    def restart_graphics(self):
+        """Kills the browser's graphics process, as a driver's reset would, and waits for the loss."""
+        self.run("is_lost = false; addEventListener('contextlost', () => is_lost = true, true)")
+        session, self.session = self.session, {}
+        self.send("Browser.crashGpuProcess")
+        self.session = session
+        while not self.run("is_lost"):
+            time.sleep(0.01)
+
     def print_to_pdf(self, paper=LETTER):
         inches = {"paperWidth": paper[0] / 25.4, "paperHeight": paper[1] / 25.4}
         reply = self.send("Page.printToPDF", preferCSSPageSize=True, **inches)
