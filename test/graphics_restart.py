@@ -7,6 +7,7 @@ import time
 
 from browser import open_page
 from printer import streams
+from scribbles import scribbled
 
 
 def screen(page):
@@ -18,6 +19,8 @@ def steady(page, look):
     seen = None
     while seen != (seen := look(page)):
         time.sleep(0.5)
+        for _ in range(3):
+            page.settle()
     return seen
 
 
@@ -25,10 +28,10 @@ def comes_back(page, look, before, seconds):
     deadline = time.monotonic() + seconds
     page.restart_graphics()
     time.sleep(1)
-    while look(page) != before:
-        if time.monotonic() > deadline:
-            return False
-    return True
+    while time.monotonic() < deadline:
+        if look(page) == before:
+            return True
+    return look(page) == before
 
 
 def printout(page):
@@ -53,5 +56,43 @@ def check_strips():
         assert printout(page) == printed and printed[0] == 1, "The printout has changed."
 
 
+def canvases(page):
+    """What's on each canvas of the page, shown or not."""
+    return page.run("[...document.querySelectorAll('canvas')].map(it => it.toDataURL())")
+
+
+def check_every_canvas():
+    """This has a full row of earlier balls and several sheets, and a restart in each step."""
+    earlier = {f"earlier/{i}": {"serial": i, "ball": scribbled(1 + i % 2)} for i in range(5)}
+    blank = []
+    with open_page(plan={"diameter": 100, "strip_count": 12}, **earlier) as page:
+        for step in ["Draw", "Unwrap & print"]:
+            page.click(step)
+            before = steady(page, canvases)
+            if not comes_back(page, canvases, before, 10):
+                count = sum(old != new for old, new in zip(before, canvases(page)))
+                blank.append(f"{count} of {len(before)} in {step}")
+    assert not blank, f"These canvases didn't come back: {blank}"
+
+
+def check_print_meanwhile():
+    """Print waits for a sheet that's been lost, even if the step is changed first."""
+    sheet = "document.querySelector('.printout').toDataURL()"
+    press = "[...document.querySelectorAll('button')].find(it => it.innerText == '{}').click()".format
+    with open_page() as page:
+        page.click("Unwrap & print")
+        steady(page, canvases)
+        before = page.run(sheet)
+        for names in [["Print 1 sheet"], ["Draw", "Unwrap & print", "Print 1 sheet"]]:
+            page.run(f"printed = null; window.print = () => printed = {sheet}")
+            page.restart_graphics()
+            for name in names:
+                page.run(press(name))
+            page.wait_until("printed")
+            assert page.run("printed") == before, f"After {names}, the sheet was blank."
+
+
+check_every_canvas()
+check_print_meanwhile()
 check_drawing()
 check_strips()
