@@ -5,6 +5,7 @@ import ../rules/design { Design }
 import ../rules/entries { Entries, Field, Measure }
 import ../rules/gores { StripCount }
 import ../rules/plan { Plan }
+import ./graphics
 import ./work
 
 live saved = storage.slot("plan", Plan {}, on.outside_change: forget_typing())
@@ -23,13 +24,13 @@ live strip_count: StripCount = @plan.strip_count
 pub live strips = gores.unwrap(work.marks, @strip_count)
 
 // Cutting and painting a crowded ball's strips holds up the page. So that work waits while this is
-// true, which gives the page time to say so.
-pub live is_waiting = @cleared != (work.design, @plan)
-var cleared: (Design, Plan)? = none
+// true, which gives the page time to say so. It waits for lost canvases too, and so does Print.
+pub live is_waiting = @cleared != (work.design, @plan, graphics.is_lost)
+var cleared: (Design, Plan, Bool)? = none
 
 pub fn hold() { @cleared = none }
 
-pub fn go_ahead() { @cleared = (work.design, @plan) }
+pub fn go_ahead() { @cleared = (work.design, @plan, graphics.is_lost) }
 
 pub fn forget_typing() {
   @typed = none

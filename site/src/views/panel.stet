@@ -12,6 +12,7 @@ import ../rules/solid { Solid }
 import ../rules/symmetry { Symmetry }
 import ../state/brush
 import ../state/earlier
+import ../state/graphics
 import ../state/work
 import ./solid_icon { SolidIcon }
 
@@ -108,10 +109,7 @@ view Patterns() {
     <div class="patterns">
       for pattern in Pattern.all {
         <button class="plain" on.click={_ = await work.replace(pattern.design())}>
-          <canvas
-            aria-hidden="true"
-            on.mount={await paint_thumbnail(element, pattern.design())}
-          ></canvas>
+          <Thumbnail design={pattern.design()}/>
           {pattern.label}
         </button>
       }
@@ -130,16 +128,24 @@ view EarlierBalls() {
           aria-label="Earlier ball {position + 1}, {strokes}"
           on.click={_ = await work.replace(entry.ball, is_earlier: true)}
         >
-          <canvas
-            key={entry.serial}
-            aria-hidden="true"
-            on.mount={await paint_thumbnail(element, entry.ball)}
-          ></canvas>
+          <Thumbnail key={entry.serial} design={entry.ball}/>
           {strokes}
         </button>
       }
     </div>
   </fieldset>
+}
+
+view Thumbnail(design: Design) {
+  var surface: HTMLCanvasElement? = none
+
+  task paint {
+    run while @surface is not none and not graphics.is_lost
+
+    if @surface is some(surface) { await paint_thumbnail(surface, design) }
+  }
+
+  <canvas aria-hidden="true" on.mount={@surface = element}></canvas>
 }
 
 // A crowded ball is painted over several frames, so that a row of them doesn't hold up the page.

@@ -9,6 +9,7 @@ import ../rules/cutouts { Cutout }
 import ../rules/entries { Measure }
 import ../rules/gores { StripCount }
 import ../rules/sheets { Sheet }
+import ../state/graphics
 import ../state/printing
 import ../state/work
 
@@ -25,7 +26,7 @@ table Medium | dots_per_millimeter: F64 {
 pub view WaitNotice() {
   // The frame that has the notice has been sent to the screen once the next one begins.
   task announce {
-    run while printing.is_waiting
+    run while printing.is_waiting and not graphics.is_lost
 
     for _ in 0..2 { _ = await Window.next_frame() }
     printing.go_ahead()

@@ -7,6 +7,7 @@ import ../paint/ball
 import ../paint/canvas { Pen }
 import ../paint/guides
 import ../state/brush
+import ../state/graphics
 import ../state/hand
 import ../state/viewpoint
 import ../state/work
@@ -19,6 +20,7 @@ pub view Stage() {
     viewpoint.shows_guides and (not viewpoint.is_spinning or hand.hovered is not none)
 
   task paint_ink {
+    run while not graphics.is_lost
     restart on work.design, viewpoint.camera
 
     await next_draw()
@@ -28,6 +30,7 @@ pub view Stage() {
   }
 
   task paint_glaze {
+    run while not graphics.is_lost
     restart on viewpoint.camera,
       work.design,
       hand.stroke,

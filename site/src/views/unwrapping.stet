@@ -4,6 +4,7 @@ import vectors { vec2 }
 
 import ../paint/canvas
 import ../paint/unfolding { Stock }
+import ../state/graphics
 import ../state/printing
 import ../state/work
 
@@ -22,6 +23,7 @@ pub view Unwrapping() {
   }
 
   task restock {
+    run while not graphics.is_lost
     restart on work.design, printing.plan.strip_count
 
     await until not printing.is_waiting
