@@ -160,6 +160,7 @@ test "Help says how to draw a belt" {
   tab = open_still()
   tab.click("Help")
   expect tab.has_text(css(".help"), "For a belt, choose Ring and drag a quarter of the way round")
+  expect tab.has_text(css(".help"), "The brass cap hides the pole, so first tilt the top forward.")
 }
 
 // A file as it was saved before there were belts, with a ring round the top.

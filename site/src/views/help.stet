@@ -38,7 +38,7 @@ view Tips() {
     <li>
       <b>"For a belt,"</b>
       " choose Ring and drag a quarter of the way round the ball. Begin at the top for one round"
-      " its middle."
+      " its middle. The brass cap hides the pole, so first tilt the top forward."
     </li>
     <li>
       <b>"To turn the ball,"</b>" drag beside it, drag with Shift held, or use two fingers."
