@@ -206,6 +206,8 @@ test "another tab's ball that can't be kept is saved over only if its maker agre
   first.click("Undo")
   expect first.has_text(css("dialog"), "Another tab has saved a different ball")
   first.click("Cancel")
+  for name in ["Wine ball", "Cancel", "Mirrors", "Cancel"] { first.click(name) }
+  expect first.is_checked("Midnight ball") and first.is_checked("Mirrors")
   expect tally(first).starts_with("3 strokes") and tally(second).starts_with("5 strokes")
   click_dots(first, 1, 0.6)
   first.click("Replace")
