@@ -106,7 +106,8 @@ def faults_in_choices(page):
             rest(page)
             box, words = controls(page, chosen)[name]
             around = pixels(page, {"x": 640, "y": 5, "width": 1, "height": 1})[0]
-            if label_contrast(page, words) < 4.5 or contrast(background(pixels(page, box)), around) < 3:
+            stands_out = contrast(background(pixels(page, box)), around) >= 3
+            if not stands_out or label_contrast(page, words) < 4.5:
                 faults.append(name)
         if name == "Spin":
             page.click(name)

@@ -10,7 +10,8 @@ from browser import open_page
 STALL = "{ const end = performance.now() + 250; while (performance.now() < end); }"
 
 # Its one stroke has a copy under the middle of the stage, for the eraser to find.
-DOT = {"shape": {"dot": {"x": 0, "y": 0.29552, "z": 0.95534}}, "color": "gold", "width": 0.2, "reach": 0}
+MIDDLE = {"x": 0, "y": 0.29552, "z": 0.95534}
+DOT = {"shape": {"dot": MIDDLE}, "color": "gold", "width": 0.2, "reach": 0}
 BALL = {"symmetry": {"solid": "cube", "has_mirrors": False}, "paper": "midnight", "strokes": [DOT]}
 
 
