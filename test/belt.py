@@ -26,16 +26,13 @@ def draw(page, latitudes, plan=JOINED, buttons=()):
     page.visit(plan=plan, design=BARE)
     for name in ["Ring", *buttons]:
         page.click(name)
-    box = page.run("document.querySelector('.stage').getBoundingClientRect().toJSON()")
-    x, y = box["x"] + box["width"] / 2, box["y"] + box["height"] / 2
-    radius = min(box["width"] * 0.46, box["height"] * 0.44)
-    places = [(x, y - radius * math.sin(math.radians(it) - TILT)) for it in [90, *latitudes]]
+    places = [page.pixel_of((0, math.sin(math.radians(it) - TILT))) for it in [90, *latitudes]]
     page.step("mouse", "down", places[0])
     for place in places[1:]:
         page.step("mouse", "move", place)
     page.step("mouse", "up", places[-1])
     page.settle()
-    assert page.run("document.querySelector('.tally').innerText") == "1 stroke, 4 copies"
+    assert page.tally() == "1 stroke, 4 copies"
     return print_pieces(page)
 
 

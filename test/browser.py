@@ -100,19 +100,27 @@ class Page:
             return [box.x + box.width / 2, box.y + box.height / 2]
         }})()""")
 
+    def pixel_of(self, place):
+        """Where a place on the ball is. That's in radii from its middle, with y going up."""
+        box = self.run("document.querySelector('.stage').getBoundingClientRect().toJSON()")
+        radius = min(box["width"] * 0.46, box["height"] * 0.44)
+        x, y = box["x"] + box["width"] / 2, box["y"] + box["height"] / 2
+        return x + radius * place[0], y - radius * place[1]
+
     def post_step(self, pointer, action, place, **more):
-        """The pointer is "mouse", "stylus" or the number of a touch.
+        """The pointer is "mouse", "right button", "stylus" or the number of a touch.
 
         The action is "down", "move" or "up", or for touches "cancel", which ends them all.
         """
-        if pointer in ("mouse", "stylus"):
+        if pointer in ("mouse", "right button", "stylus"):
+            button, bit = ("right", 2) if pointer == "right button" else ("left", 1)
             self.post(
                 "Input.dispatchMouseEvent",
                 type={"down": "mousePressed", "move": "mouseMoved", "up": "mouseReleased"}[action],
                 x=place[0],
                 y=place[1],
-                button="left",
-                buttons=int(action != "up"),
+                button=button,
+                buttons=0 if action == "up" else bit,
                 clickCount=1,
                 pointerType="pen" if pointer == "stylus" else "mouse",
                 **more,
@@ -138,6 +146,9 @@ class Page:
         place = self.middle_of(name)
         self.step("mouse", "down", place)
         self.step("mouse", "up", place)
+
+    def tally(self):
+        return self.run("document.querySelector('.tally').innerText")
 
     def strokes(self):
         return self.run("JSON.parse(localStorage.design).strokes")

@@ -42,14 +42,10 @@ def perform_by_the_clock(page, timed, slowness):
     page.settle()
 
 
-def tally(page):
-    return int(page.run("document.querySelector('.tally').innerText").split()[0])
-
-
 def check_circles(page, expected, name, timed, scribbles=40, slowness=1):
     page.visit(design=scribbled(scribbles))
     perform_by_the_clock(page, timed, slowness)
-    assert tally(page) == scribbles + 3, f"With {name}, the page counts {tally(page)} strokes."
+    assert page.tally().startswith(f"{scribbles + 3} strokes"), f"With {name}, there are {page.tally()}."
     drawn = page.strokes()[scribbles:]
     sizes = [len(stroke["shape"].get("line", ["dot"])) for stroke in drawn]
     assert drawn == expected, f"With {name}, the circles have changed, to {sizes} points."

@@ -164,8 +164,10 @@ test "Help says how to draw a belt" {
 }
 
 // A file as it was saved before there were belts, with a ring round the top.
-fn file_with_ring(radius: Str) -> Text {
-  `{"symmetry":{"solid":"tetrahedron","has_mirrors":true},"paper":"midnight","strokes":[`
+fn file_with_ring(radius: Str, solid: Str = "tetrahedron") -> Text {
+  `{"symmetry":{"solid":"`
+    + solid
+    + `","has_mirrors":true},"paper":"midnight","strokes":[`
     + `{"shape":{"ring":[{"x":0,"y":1,"z":0},`
     + radius
     + `]},"color":"rose","width":0.016,"reach":0.04,"is_filled":false}]}`
@@ -179,4 +181,19 @@ test "a saved ring of 83 degrees stays as it was, and one that's larger than a b
   expect tally(tab) == "0 strokes, 0 copies"
   open_file(tab, file_with_ring("1.45"))
   expect ink_across(tab, 6.92, 0.0) == rose_line and printed_across(tab, 4.83) == rose_line
+}
+
+test "a ring of 87 degrees opens from a file and stays a ring, though drawing one makes a belt" {
+  set_time_limit(2m)
+  tab = open_still()
+  open_file(tab, file_with_ring("1.52", solid: "cube"), name: "a.json")
+  expect tab.has_text(css(".toast"), "Opened a.json.")
+  for _ in 0..2 {
+    expect tally(tab) == "1 stroke, 8 copies" and kept_ball(tab).contains(",1.52]")
+    tab.reload()
+  }
+
+  for name in ["Clear", "Ring"] { tab.click(name) }
+  drag_from_top(tab, 3.0)
+  expect tally(tab) == "1 stroke, 4 copies" and kept_ball(tab).contains(",1.5707963267948966]")
 }

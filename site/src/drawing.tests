@@ -1,4 +1,4 @@
-import test_tabs { BrowserTab, css }
+import test_tabs { BrowserTab, TestColor, css }
 
 import ./driving { begin_drag, drag, ink_at, open_still, pixel_of, point, stage, tally }
 
@@ -66,11 +66,47 @@ test "a drag with the eraser only turns the ball" {
   expect tally(tab) == "8 strokes, 792 copies"
 }
 
-// Whether something solid is shown over the finished ink.
-fn is_overlaid(tab: BrowserTab, place: (F64, F64)) -> Bool {
-  (x, y) = pixel_of(tab, place)
-  tab.color_at(css("#glaze"), x, y).a > 200
+test "a right click with the eraser erases nothing" {
+  tab = open_still()
+  tab.click("Erase")
+  point(tab, (0.0, 0.35))
+  tab.right_click(stage)
+  expect tally(tab) == "8 strokes, 792 copies" and ink_at(tab, (0.0, 0.35)) == :gold
 }
+
+// What's shown over the finished ink.
+fn glaze_at(tab: BrowserTab, place: (F64, F64)) -> TestColor {
+  (x, y) = pixel_of(tab, place)
+  tab.color_at(css("#glaze"), x, y)
+}
+
+// The places are on a gold star, on the cobalt round it, and on bare paper.
+test "a resting eraser dims all but the stroke that it would take, and nothing over bare paper" {
+  tab = open_still()
+  tab.click("Erase")
+  places = [(0.0, 0.35), (0.045, 0.42), (0.0, 0.66)]
+  undimmed = places.map(place => glaze_at(tab, place))
+  expect undimmed.all(it => it.a < 140)
+
+  point(tab, (-0.15, 0.21))
+  for place in [(-0.15, 0.21), (0.0, 0.35)] {
+    // The gleam and a guide lie over the gold, and tint it a little.
+    star = glaze_at(tab, place)
+    expect star.a == 255 and star.r > 200 and star.g > 170 and star.b < star.r - 80
+  }
+
+  // Elsewhere, only 35% as much of the ball shows through as before.
+  for i in 1..places.size {
+    expect F64(255 - glaze_at(tab, places[i]).a).is_near(0.35 * F64(255 - undimmed[i].a), 2.0)
+  }
+
+  point(tab, (0.0, 0.66))
+  expect places.map(place => glaze_at(tab, place)) == undimmed
+  expect tally(tab) == "8 strokes, 792 copies"
+}
+
+// Whether something solid is shown over the finished ink.
+fn is_overlaid(tab: BrowserTab, place: (F64, F64)) -> Bool { glaze_at(tab, place).a > 200 }
 
 // The mirror that slants at 36 degrees through the first star is seen to pass (0.330, 0.583).
 test "a mirror lights up only while it would catch the end" {

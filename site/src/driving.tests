@@ -50,9 +50,9 @@ pub fn ink_at(tab: BrowserTab, place: (F64, F64)) -> Color? {
 
 pub fn tally(tab: BrowserTab) -> Text { tab.texts(css(".tally")).join("") }
 
-pub fn open_file(tab: BrowserTab, text: Str) {
-  tab.add_file("ball.json", "application/json", text.bytes)
-  tab.type(css("input[type=file]"), "ball.json")
+pub fn open_file(tab: BrowserTab, text: Str, name: Str = "ball.json") {
+  tab.add_file(name, "application/json", text.bytes)
+  tab.type(css("input[type=file]"), name)
 }
 
 pub fn make_my_dot(tab: BrowserTab) {

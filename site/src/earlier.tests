@@ -49,6 +49,26 @@ test "a sixth ball pushes out the oldest, unless that's the one that was chosen"
   for it in [tab, second] { expect it.texts(row) == captions([1, 6, 5, 4, 2]) }
 }
 
+test "patterns that have been changed are kept in order, and push out an older drawing" {
+  set_time_limit(2m)
+  tab = open_still()
+  tab.click("Clear")
+  drag(tab, [(0.0, 0.35)])
+  for (pattern, solid) in [
+    ("Starlight", "Cube"),
+    ("Poinsettia", "Cube"),
+    ("Porcelain", "Tetrahedron"),
+    ("Peppermint", "Cube"),
+    ("Starlight", "Octahedron"),
+  ] {
+    for name in [pattern, solid] { tab.click(name) }
+  }
+
+  expect tab.texts(row) == captions([3, 9, 7, 8, 1])
+  tab.click("Porcelain")
+  expect tab.texts(row) == captions([8, 3, 9, 7, 8])
+}
+
 test "a ball that's already there moves to the front, and Undo and Redo leave the row alone" {
   set_time_limit(2m)
   tab = open_after_six()

@@ -310,3 +310,22 @@ test "a size that waited for the neck isn't taken back by it, once it's on the s
   expect refusals(tab) == too_wide("60 mm across", 15) and not can_print(tab)
   expect has_sheet(tab, "Strips 1 to 12 of 12, for a ball 60 mm across (12 mm neck)")
 }
+
+test "a refused neck keeps its first digit if that let in a size, even for the browser's Print" {
+  set_time_limit(2m)
+  tab = open_strips()
+  tab.type("Neck in mm", "20")
+  tab.type("Diameter in mm", "60")
+  expect not can_print(tab)
+  tab.set_printing(true)
+  expect tab.count(css(".printout")) == 1
+  expect tab.name_of(css(".printout"))
+    == "Strips 1 to 12 of 12, for a ball 80 mm across (20 mm neck)"
+  tab.set_printing(false)
+
+  tab.type("Neck in mm", "16")
+  expect not can_print(tab)
+  expect has_sheet(tab, "Strips 1 to 12 of 12, for a ball 60 mm across (1 mm neck)")
+  for name in ["Draw", "Unwrap & print"] { tab.click(name) }
+  expect tab.value("Diameter in mm") == "60" and tab.value("Neck in mm") == "1" and can_print(tab)
+}

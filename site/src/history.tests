@@ -57,3 +57,16 @@ test "drawing goes on when the browser has no room to save" {
   drag(tab, [(0.0, 0.45)])
   expect tally(tab) == "10 strokes, 912 copies"
 }
+
+test "Undo goes back 200 steps, and a new stroke leaves nothing to redo" {
+  set_time_limit(4m)
+  tab = open_still()
+  for name in ["Clear", "Tetrahedron"] { tab.click(name) }
+  for i in 0..201 { drag(tab, [(0.04 * F64(i % 15), 0.04 * F64(i / 15))]) }
+  expect tally(tab).starts_with("201 strokes")
+  for _ in 0..200 { tab.click("Undo") }
+  expect tally(tab).starts_with("1 stroke,") and tab.is_disabled("Undo") and tab.is_enabled("Redo")
+  drag(tab, [(0.0, 0.35)])
+  expect tally(tab).starts_with("2 strokes") and tab.is_disabled("Redo")
+  expect not tab.is_visible("Earlier balls")
+}
