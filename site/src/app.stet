@@ -11,6 +11,7 @@ import ./state/earlier
 import ./state/hand
 import ./state/palm
 import ./state/printing
+import ./state/saving
 import ./state/work
 import ./views/files { FileButtons, UnreadableNotices }
 import ./views/help { HelpButton }
@@ -26,13 +27,14 @@ claim before work.swap(gone, _) {
     or dialog.confirm returned true
 }
 
-// Only an edit may go round that.
+// Only an edit, Undo or Redo may go round that.
+claim never uses saving.save except [work.swap, work.change_to, work.retrace]
 claim never uses work.change_to except [work.add, work.erase, work.set_symmetry, work.set_paper]
 
 // Nor does any change save over a ball that another tab has drawn, unless that's among them too.
 // Once its maker has given it up, it's no longer found.
-claim before work.save(_) {
-  any work.other_ball() returned found {
+claim before saving.save(_) {
+  any saving.other_ball() returned found {
     match found {
       none => true
       some(other) => earlier.keep(other) returned true

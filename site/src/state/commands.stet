@@ -4,6 +4,7 @@ import widgets/shortcuts
 import ../rules/camera { greatest_zoom }
 import ./brush
 import ./hand
+import ./history
 import ./viewpoint
 import ./work
 
@@ -43,8 +44,8 @@ pub fn run(command: Command) {
     :ring => brush.set_tool(:draw(:ring))
     :erase => brush.set_tool(:erase)
     :turn => brush.set_tool(:turn)
-    :undo => work.undo()
-    :redo => work.redo()
+    :undo => work.retrace(:back)
+    :redo => work.retrace(:forward)
     :clear => work.clear()
     :spin => viewpoint.set_spinning(not viewpoint.is_spinning)
     :guides => viewpoint.toggle_guides()
@@ -70,8 +71,8 @@ pub fn is_on(command: Command) -> Bool? {
 
 pub fn is_available(command: Command) -> Bool {
   match command {
-    :undo => work.can_undo
-    :redo => work.can_redo
+    :undo => history.can_step(:back)
+    :redo => history.can_step(:forward)
     :clear => not work.design.strokes.is_empty()
     :zoom_in => viewpoint.camera.zoom < greatest_zoom
     :zoom_out => viewpoint.camera.zoom > 1.0
