@@ -51,27 +51,45 @@ pub action clear() {
   _ = await replace(Design { ..@design, strokes: [] })
 }
 
-// Puts another ball in this one's place, and this one among the earlier balls. Returns false if
-// there's no room there for a ball that would be lost, and its maker won't give it up.
-pub fn replace(next: Design, is_earlier: Bool = false) -> Bool {
-  ball = saving.latest()
-  if ball == next { return true }
-  chosen: Design? = if is_earlier { copy next } else { none }
+// Brings back an earlier ball, which keeps its place in the row.
+pub fn bring_back(ball: Design) { _ = await replace(ball, chosen: copy ball) }
+
+// Puts another ball in this one's place, and this one among the earlier balls, where it won't push
+// out `chosen`. Returns false if a ball would be lost, and its maker won't give it up.
+pub fn replace(next: Design, chosen: Design? = none) -> Bool {
+  while saving.latest() != next {
+    ball = copy @design
+    match await put_by(ball, chosen) {
+      :safe => {
+        swap(ball, next)
+        break
+      }
+      :refused => return false
+      :overtaken => continue
+    }
+  }
+
+  true
+}
+
+// If it's overtaken, the ball or the row has changed meanwhile, and it all has to be done again.
+type Outcome = safe | refused | overtaken
+
+// Sees that this ball, and any other tab's, is among the earlier balls or has been given up.
+fn put_by(ball: Design, chosen: Design?) -> Outcome {
   is_drawn = shelf.is_drawn(ball)
   is_kept = is_drawn and earlier.keep(ball, chosen)
   if is_drawn and not is_kept {
-    if not await questions.give_up_this_ball() { return false }
+    if not await questions.give_up_this_ball() { return :refused }
 
     // The answer was about that ball, and not one that another tab has made of it since.
-    if saving.latest() != ball { return await replace(next, is_earlier) }
+    if saving.latest() != ball { return :overtaken }
   }
 
-  if not await saving.make_way(chosen) { return false }
+  if not await saving.make_way(chosen) { return :refused }
 
   // Making way, or another tab during its question, may have pushed this ball out of the row.
-  if is_kept and not earlier.has(ball) { return await replace(next, is_earlier) }
-  swap(ball, next)
-  true
+  if is_kept and not earlier.has(ball) { :overtaken } else { :safe }
 }
 
 fn swap(ball: Design, next: Design) {

@@ -126,7 +126,7 @@ view EarlierBalls() {
         <button
           class="plain"
           aria-label="Earlier ball {position + 1}, {strokes}"
-          on.click={_ = await work.replace(entry.ball, is_earlier: true)}
+          on.click={await work.bring_back(entry.ball)}
         >
           <Thumbnail key={entry.serial} design={entry.ball}/>
           {strokes}
