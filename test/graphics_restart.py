@@ -9,6 +9,14 @@ from browser import open_page
 from printer import streams
 from scribbles import scribbled
 
+# Tells the page that the browser is about to print, and notes whether it then says "Unwrapping…".
+# The browser lets promises settle before it prints, but gives the page no frame or timer.
+PRINT = """async () => {
+    dispatchEvent(new Event("beforeprint"))
+    for (let i = 0; i < 100; i++) await null
+    had_notice = !!document.querySelector(".wait-notice")
+}"""
+
 
 def screen(page):
     return page.send("Page.captureScreenshot")["data"]
@@ -92,6 +100,23 @@ def check_print_meanwhile():
             assert page.run("printed") == before, f"After {names}, the sheet was blank."
 
 
+def check_browsers_print_meanwhile():
+    """The browser's own Print ends the wait at once, and the sheet still comes back afterward."""
+    sheet = "document.querySelector('.printout').toDataURL()"
+    for step in ["Draw", "Unwrap & print"]:
+        with open_page() as page:
+            page.click("Unwrap & print")
+            steady(page, canvases)
+            before = page.run(sheet)
+            page.click(step)
+            page.settle()
+            once = "{capture: true, once: true}"
+            page.run(f"addEventListener('contextlost', () => setTimeout({PRINT}), {once})")
+            assert comes_back(page, lambda it: it.run(sheet), before, 10), f"From {step}, it's blank."
+            assert page.run("had_notice") is False, f"From {step}, the browser's Print was kept waiting."
+
+
+check_browsers_print_meanwhile()
 check_every_canvas()
 check_print_meanwhile()
 check_drawing()

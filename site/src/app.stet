@@ -7,6 +7,7 @@ import widgets/tooltips
 
 import ./rules/shelf
 import ./state/commands
+import ./state/cutting
 import ./state/earlier
 import ./state/hand
 import ./state/palm
@@ -52,11 +53,8 @@ var listener = shortcuts.Listener()
 
 fn go_to(chosen: Step) {
   hand.cancel()
-  if chosen == :draw {
-    printing.hold()
-    printing.forget_typing()
-  }
-
+  if chosen == :draw { printing.forget_typing() }
+  cutting.set_shown(chosen == :print)
   @step = chosen
 }
 
@@ -65,7 +63,7 @@ task print_strips {
   loop {
     await Window.wait_for(["beforeprint"])
     go_to(:print)
-    printing.go_ahead()
+    cutting.rush()
   }
 }
 

@@ -1,12 +1,9 @@
-// The real ball that's to be covered, and its strips.
+// The plan for the real ball that's to be covered, and the typing in its fields.
 import storage
 
-import ../rules/design { Design }
 import ../rules/entries { Entries, Field, Measure }
 import ../rules/gores { StripCount }
 import ../rules/plan { Plan }
-import ./graphics
-import ./work
 
 live saved = storage.slot("plan", Plan {}, on.outside_change: forget_typing())
 
@@ -18,19 +15,6 @@ pub live fields = @typed else Entries.of(@plan)
 
 // This may be ahead of the plan, if it's waiting for a neck that fits.
 pub live typed_size = @fields.ball_size() else @plan.size
-
-// The size only scales the strips, so they needn't be cut again when it changes.
-live strip_count: StripCount = @plan.strip_count
-pub live strips = gores.unwrap(work.marks, @strip_count)
-
-// Cutting and painting a crowded ball's strips holds up the page. So that work waits while this is
-// true, which gives the page time to say so. It waits for lost canvases too, and so does Print.
-pub live is_waiting = @cleared != (work.design, @plan, graphics.is_lost)
-var cleared: (Design, Plan, Bool)? = none
-
-pub fn hold() { @cleared = none }
-
-pub fn go_ahead() { @cleared = (work.design, @plan, graphics.is_lost) }
 
 pub fn forget_typing() {
   @typed = none

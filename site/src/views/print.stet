@@ -9,7 +9,7 @@ import ../rules/cutouts { Cutout }
 import ../rules/entries { Measure }
 import ../rules/gores { StripCount }
 import ../rules/sheets { Sheet }
-import ../state/graphics
+import ../state/cutting
 import ../state/printing
 import ../state/work
 
@@ -24,16 +24,8 @@ table Medium | dots_per_millimeter: F64 {
 }
 
 pub view WaitNotice() {
-  // The frame that has the notice has been sent to the screen once the next one begins.
-  task announce {
-    run while printing.is_waiting and not graphics.is_lost
-
-    for _ in 0..2 { _ = await Window.next_frame() }
-    printing.go_ahead()
-  }
-
   <div role="status">
-    if printing.is_waiting { <p class="wait-notice">"Unwrapping…"</p> }
+    if cutting.is_waiting { <p class="wait-notice">"Unwrapping…"</p> }
   </div>
 }
 
@@ -51,12 +43,12 @@ view Pictures(sheet: Sheet) {
   var surfaces: List<(Medium, HTMLCanvasElement)> = []
 
   task paint {
-    run while @surfaces.size == Medium.all.size and not printing.is_waiting
+    run while @surfaces.size == Medium.all.size and not cutting.is_waiting
     restart on sheet, printing.plan, work.design
 
     (width, height) = sheets.size_for(printing.plan.size)
     pieces = sheets.berths(sheet, printing.plan)
-      .map(berth => (berth, Cutout(berth.part, printing.strips, printing.plan)))
+      .map(berth => (berth, Cutout(berth.part, cutting.strips, printing.plan)))
     for (medium, surface) in @surfaces {
       pen = canvas.cleared(surface, vec2(F64(width), F64(height)), medium.dots_per_millimeter)
         else return
@@ -80,7 +72,7 @@ pub view PrintPanel() {
   <aside class="panel">
     <form
       on.submit={
-        await until_painted()
+        await cutting.until_painted()
         Window.print()
       }
     >
@@ -200,12 +192,6 @@ view FitChoice() {
 
 view Refusal(children: view()) {
   <p class="danger" role="alert">children()</p>
-}
-
-// Print can be pressed hard on the heels of a change, as when both clicks came during a wait.
-fn until_painted() {
-  await until not printing.is_waiting
-  await next_draw()
 }
 
 view Steps() {

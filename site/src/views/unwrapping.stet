@@ -4,6 +4,7 @@ import vectors { vec2 }
 
 import ../paint/canvas
 import ../paint/unfolding { Stock }
+import ../state/cutting
 import ../state/graphics
 import ../state/printing
 import ../state/work
@@ -26,9 +27,9 @@ pub view Unwrapping() {
     run while not graphics.is_lost
     restart on work.design, printing.plan.strip_count
 
-    await until not printing.is_waiting
+    await until not cutting.is_waiting
     await next_draw()
-    @stock = Stock(document.element("canvas#stock"), printing.strips, work.design.paper)
+    @stock = Stock(document.element("canvas#stock"), cutting.strips, work.design.paper)
     paint()
   }
 
