@@ -17,7 +17,8 @@ import ./state/work
 import ./views/files { FileButtons, UnreadableNotices }
 import ./views/help { HelpButton }
 import ./views/panel { Panel }
-import ./views/print { PrintPanel, Sheets, WaitNotice }
+import ./views/print_panel { PrintPanel }
+import ./views/printout { Sheets, WaitNotice }
 import ./views/scene { Scene }
 import ./views/unwrapping { Unwrapping }
 
