@@ -1,7 +1,10 @@
 // The belts that the Ring draws. test/belt.py measures them on paper.
 import test_tabs { BrowserTab, css }
 
-import ./driving { begin_drag, color_named, drag, ink_at, open_file, open_still, sheet_at, tally }
+import ./driving {
+  begin_drag, color_named, drag, glaze_at, ink_at, open_file, open_still, point, sheet_at, stage,
+  stored_text, tally,
+}
 import ./rules/camera { Camera }
 import ./rules/design { Color }
 import ./rules/places { at }
@@ -10,8 +13,8 @@ with test_tabs
 
 // Where a place on the globe is seen, until the ball is turned.
 fn seen(latitude: F64, longitude: F64 = 0.0) -> (F64, F64) {
-  point = Camera {}.motion().apply(at(latitude, longitude))
-  (point.x, point.y)
+  turned = Camera {}.motion().apply(at(latitude, longitude))
+  (turned.x, turned.y)
 }
 
 fn open_ring() -> BrowserTab {
@@ -21,8 +24,6 @@ fn open_ring() -> BrowserTab {
 }
 
 fn drag_from_top(tab: BrowserTab, latitude: F64) { drag(tab, [seen(90.0), seen(latitude)]) }
-
-fn kept_ball(tab: BrowserTab) -> Text { tab.stored(:local, "design") else panic("a ball is kept") }
 
 // The colors a degree above a latitude, on it, and a degree below.
 fn ink_across(tab: BrowserTab, latitude: F64, longitude: F64) -> List<Color?> {
@@ -43,10 +44,10 @@ test "a ring that's dragged from the top to 4 degrees north lies on the equator"
 test "letting go at 30 degrees south gives the same ball, and at 6 north a ring" {
   tab = open_ring()
   drag_from_top(tab, 4.0)
-  belted = kept_ball(tab)
+  belted = stored_text(tab)
   tab.click("Undo")
   drag_from_top(tab, -30.0)
-  expect kept_ball(tab) == belted
+  expect stored_text(tab) == belted
   tab.click("Undo")
   drag_from_top(tab, 6.0)
   expect ink_across(tab, 6.0, 0.0) == rose_line and ink_at(tab, seen(0.0)) == :midnight
@@ -54,8 +55,7 @@ test "letting go at 30 degrees south gives the same ball, and at 6 north a ring"
 
 // Whether the stroke that's under the hand crosses this latitude, clear of any mirror.
 fn is_wet_at(tab: BrowserTab, latitude: F64) -> Bool {
-  (x, y) = driving.pixel_of(tab, seen(latitude, longitude: 8.0))
-  tab.color_at(css("#glaze"), x, y).a == 255
+  glaze_at(tab, seen(latitude, longitude: 8.0)).a == 255
 }
 
 test "a belt shows before it's let go, and is a ring again if it's dragged back" {
@@ -63,9 +63,9 @@ test "a belt shows before it's let go, and is a ring again if it's dragged back"
   latitudes = [45.0, 4.0, 0.0]
   begin_drag(tab, [seen(90.0), seen(4.0)])
   expect latitudes.map(it => is_wet_at(tab, it)) == [false, false, true]
-  driving.point(tab, seen(0.0))
+  point(tab, seen(0.0))
   expect latitudes.map(it => is_wet_at(tab, it)) == [false, false, true]
-  driving.point(tab, seen(45.0))
+  point(tab, seen(45.0))
   expect latitudes.map(it => is_wet_at(tab, it)) == [true, false, false]
   tab.pointer_up()
   expect ink_across(tab, 45.0, 0.0) == rose_line and ink_at(tab, seen(0.0)) == :midnight
@@ -93,7 +93,7 @@ test "a belt round any center is repeated by each solid, and is a belt still" {
   drag(tab, [seen(20.0, longitude: 20.0), seen(0.0, longitude: -67.0)])
 
   // The belt is near the rim, where it looks under a pixel wide. This turns it by 75 degrees.
-  for _ in 0..5 { tab.press_in(driving.stage, "right") }
+  for _ in 0..5 { tab.press_in(stage, "right") }
   for (name, copies) in [("Icosahedron", 60), ("Cube", 24), ("Tetrahedron", 12), ("Mirrors", 24)] {
     tab.click(name)
     expect tally(tab) == "1 stroke, {copies} copies"
@@ -101,7 +101,7 @@ test "a belt round any center is repeated by each solid, and is a belt still" {
       expect ink_at(tab, seen(latitude, longitude: longitude + 75.0)) == :rose
     }
 
-    expect kept_ball(tab).contains(",1.5707963267948966]")
+    expect stored_text(tab).contains(",1.5707963267948966]")
   }
 }
 
@@ -116,19 +116,19 @@ test "a filled belt's four copies cover the ball, from the front and from above"
       expect [-0.7, -0.35, 0.0, 0.35, 0.7].all(y => ink_at(tab, (x, y)) == :rose)
     }
 
-    for _ in 0..5 { tab.press_in(driving.stage, "down") }
+    for _ in 0..5 { tab.press_in(stage, "down") }
   }
 }
 
 test "Erase takes a belt, Undo brings it back, and Redo takes it again" {
   tab = open_ring()
   drag_from_top(tab, 4.0)
-  belted = kept_ball(tab)
+  belted = stored_text(tab)
   tab.click("Erase")
   drag(tab, [seen(0.0)])
   expect tally(tab) == "0 strokes, 0 copies"
   tab.click("Undo")
-  expect kept_ball(tab) == belted and ink_across(tab, 0.0, 0.0) == rose_line
+  expect stored_text(tab) == belted and ink_across(tab, 0.0, 0.0) == rose_line
   tab.click("Redo")
   expect tally(tab) == "0 strokes, 0 copies"
 }
@@ -151,7 +151,7 @@ test "a belt comes back exactly after a reload, from a file and from Earlier bal
     if way == "reload" { tab.reload() } else { tab.click("Clear") }
     if way == "file" { open_file(tab, belted) }
     if way == "earlier" { tab.click("Earlier ball 1, 1 stroke") }
-    expect tally(tab) == "1 stroke, 4 copies" and kept_ball(tab) == belted
+    expect tally(tab) == "1 stroke, 4 copies" and stored_text(tab) == belted
     expect printed_across(tab, 0.0) == rose_line
   }
 }
@@ -189,11 +189,11 @@ test "a ring of 87 degrees opens from a file and stays a ring, though drawing on
   open_file(tab, file_with_ring("1.52", solid: "cube"), name: "a.json")
   expect tab.has_text(css(".toast"), "Opened a.json.")
   for _ in 0..2 {
-    expect tally(tab) == "1 stroke, 8 copies" and kept_ball(tab).contains(",1.52]")
+    expect tally(tab) == "1 stroke, 8 copies" and stored_text(tab).contains(",1.52]")
     tab.reload()
   }
 
   for name in ["Clear", "Ring"] { tab.click(name) }
   drag_from_top(tab, 3.0)
-  expect tally(tab) == "1 stroke, 4 copies" and kept_ball(tab).contains(",1.5707963267948966]")
+  expect tally(tab) == "1 stroke, 4 copies" and stored_text(tab).contains(",1.5707963267948966]")
 }

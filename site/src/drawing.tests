@@ -1,6 +1,6 @@
-import test_tabs { BrowserTab, TestColor, css }
+import test_tabs { BrowserTab }
 
-import ./driving { begin_drag, drag, ink_at, open_still, pixel_of, point, stage, tally }
+import ./driving { begin_drag, drag, glaze_at, ink_at, open_still, point, stage, tally }
 
 with test_tabs
 
@@ -72,12 +72,6 @@ test "a right click with the eraser erases nothing" {
   point(tab, (0.0, 0.35))
   tab.right_click(stage)
   expect tally(tab) == "8 strokes, 792 copies" and ink_at(tab, (0.0, 0.35)) == :gold
-}
-
-// What's shown over the finished ink.
-fn glaze_at(tab: BrowserTab, place: (F64, F64)) -> TestColor {
-  (x, y) = pixel_of(tab, place)
-  tab.color_at(css("#glaze"), x, y)
 }
 
 // The places are on a gold star, on the cobalt round it, and on bare paper.

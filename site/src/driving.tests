@@ -1,8 +1,9 @@
 // Helpers that work the page as a person would. A place on the ball is measured from its center,
 // in radii, with y going up.
-import test_tabs { BrowserTab, TestColor, css, open_blank_tab }
+import json
+import test_tabs { BrowserTab, TestColor, css, open_blank_tab, role }
 
-import ./rules/design { Color }
+import ./rules/design { Color, Design }
 
 pub const stage: Text = css(".stage")
 
@@ -48,6 +49,12 @@ pub fn ink_at(tab: BrowserTab, place: (F64, F64)) -> Color? {
   color_named(tab.color_at(css("#ink"), x, y))
 }
 
+// What's shown over the finished ink.
+pub fn glaze_at(tab: BrowserTab, place: (F64, F64)) -> TestColor {
+  (x, y) = pixel_of(tab, place)
+  tab.color_at(css("#glaze"), x, y)
+}
+
 pub fn tally(tab: BrowserTab) -> Text { tab.texts(css(".tally")).join("") }
 
 pub fn open_file(tab: BrowserTab, text: Str, name: Str = "ball.json") {
@@ -60,6 +67,50 @@ pub fn make_my_dot(tab: BrowserTab) {
   drag(tab, [(0.2, 0.394)])
   expect tally(tab) == "1 stroke, 48 copies"
 }
+
+// So many dots, one above another.
+pub fn click_dots(tab: BrowserTab, count: Int, x: F64) {
+  for i in 0..count { drag(tab, [(x, 0.1 * F64(i))]) }
+}
+
+pub fn stored_text(tab: BrowserTab, key: Str = "design") -> Text {
+  tab.stored(:local, key) else panic("nothing is stored there")
+}
+
+pub fn ball_in(text: Str) -> Design {
+  json.try_decode<Design>(text) else panic("the ball can't be read")
+}
+
+pub fn stored_ball(tab: BrowserTab) -> Design { ball_in(stored_text(tab)) }
+
+// The buttons of Earlier balls.
+const earlier_buttons = ".earlier button"
+pub const earlier_row: Text = css(earlier_buttons)
+
+// The newest ball's position is 0.
+pub fn earlier_picture(position: Int) -> Text {
+  css("{earlier_buttons}:nth-child({position + 1}) canvas")
+}
+
+// What those buttons say, for balls with these numbers of strokes.
+pub fn captions(counts: [Int]) -> List<Text> { counts.map(it => it.with_noun("stroke", "strokes")) }
+
+pub fn open_strips() -> BrowserTab {
+  tab = open_still()
+  tab.click("Unwrap & print")
+  tab
+}
+
+pub fn reload_strips(tab: BrowserTab) {
+  tab.reload()
+  tab.click("Unwrap & print")
+}
+
+pub fn refusals(tab: BrowserTab) -> List<Text> { tab.texts(css("form [role=alert]")) }
+
+pub fn can_print(tab: BrowserTab) -> Bool { tab.is_enabled(css("form .primary")) }
+
+pub fn has_sheet(tab: BrowserTab, caption: Str) -> Bool { tab.is_visible(role(:img, caption)) }
 
 // The color of a sideways sheet's preview, at so many millimeters from its top left corner.
 pub fn sheet_at(tab: BrowserTab, x: F64, y: F64, sheet: Int = 1) -> TestColor {

@@ -1,52 +1,49 @@
 import json
 import test_tabs { BrowserTab, css }
 
-import ./driving { drag, make_my_dot, open_file, open_still, tally }
+import ./driving {
+  captions, click_dots, drag, earlier_picture, earlier_row, make_my_dot, open_file, open_still,
+  tally,
+}
 import ./rules/design { Design }
 import ./rules/patterns { Pattern }
 
 with test_tabs
-
-const row: Text = css(".earlier button")
 
 test "a replaced ball outlasts a reload" {
   tab = open_still()
   make_my_dot(tab)
   for name in ["Poinsettia", "Porcelain", "Clear"] { tab.click(name) }
   tab.reload()
-  expect tab.count(row) == 1
-  tab.click(row)
+  expect tab.count(earlier_row) == 1
+  tab.click(earlier_row)
   expect tally(tab) == "1 stroke, 48 copies" and tab.is_visible("Cube, 48 copies")
-  expect tab.count(row) == 1
+  expect tab.count(earlier_row) == 1
   tab.click("Undo")
   expect tally(tab) == "0 strokes, 0 copies"
-}
-
-// A ball of so many dots, which Clear then takes away.
-fn make_and_clear(tab: BrowserTab, dots: Int) {
-  for i in 0..dots { drag(tab, [(0.2, 0.1 * F64(i))]) }
-  tab.click("Clear")
 }
 
 // The row then has the balls with 6, 5, 4, 3 and 2 strokes.
 fn open_after_six() -> BrowserTab {
   tab = open_still()
   tab.click("Clear")
-  for dots in 1..=6 { make_and_clear(tab, dots) }
+  for dots in 1..=6 {
+    click_dots(tab, dots, 0.2)
+    tab.click("Clear")
+  }
+
   tab
 }
-
-fn captions(counts: [Int]) -> List<Text> { counts.map(it => it.with_noun("stroke", "strokes")) }
 
 test "a sixth ball pushes out the oldest, unless that's the one that was chosen" {
   set_time_limit(2m)
   tab = open_after_six()
   second = open_still()
-  for it in [tab, second] { expect it.texts(row) == captions([6, 5, 4, 3, 2]) }
+  for it in [tab, second] { expect it.texts(earlier_row) == captions([6, 5, 4, 3, 2]) }
   drag(tab, [(0.2, 0.0)])
   tab.click("Earlier ball 5, 2 strokes")
   expect tally(tab).starts_with("2 strokes")
-  for it in [tab, second] { expect it.texts(row) == captions([1, 6, 5, 4, 2]) }
+  for it in [tab, second] { expect it.texts(earlier_row) == captions([1, 6, 5, 4, 2]) }
 }
 
 test "patterns that have been changed are kept in order, and push out an older drawing" {
@@ -64,19 +61,19 @@ test "patterns that have been changed are kept in order, and push out an older d
     for name in [pattern, solid] { tab.click(name) }
   }
 
-  expect tab.texts(row) == captions([3, 9, 7, 8, 1])
+  expect tab.texts(earlier_row) == captions([3, 9, 7, 8, 1])
   tab.click("Porcelain")
-  expect tab.texts(row) == captions([8, 3, 9, 7, 8])
+  expect tab.texts(earlier_row) == captions([8, 3, 9, 7, 8])
 }
 
 test "a ball that's already there moves to the front, and Undo and Redo leave the row alone" {
   set_time_limit(2m)
   tab = open_after_six()
   tab.click("Earlier ball 3, 4 strokes")
-  expect tab.texts(row) == captions([6, 5, 4, 3, 2])
+  expect tab.texts(earlier_row) == captions([6, 5, 4, 3, 2])
   tab.click("Porcelain")
   for name in ["Undo", "Undo", "Redo", "Redo"] {
-    expect tab.texts(row) == captions([4, 6, 5, 3, 2])
+    expect tab.texts(earlier_row) == captions([4, 6, 5, 3, 2])
     tab.click(name)
   }
 }
@@ -90,16 +87,17 @@ test "the row is hidden until it has a ball, which a pattern isn't until it's be
 
   expect not tab.is_visible("Earlier balls")
   for name in ["Wine ball", "Clear"] { tab.click(name) }
-  expect tab.is_visible("Earlier balls") and tab.texts(row) == captions([9])
+  expect tab.is_visible("Earlier balls") and tab.texts(earlier_row) == captions([9])
 }
 
 test "each picture shows its own ball" {
   set_time_limit(2m)
   tab = open_after_six()
   tab.click("Jade ball")
-  make_and_clear(tab, 1)
-  colors = [1, 2].map(position => {
-    pixel = tab.color_at(css(".earlier button:nth-child({position}) canvas"), 26.0, 26.0)
+  click_dots(tab, 1, 0.2)
+  tab.click("Clear")
+  colors = [0, 1].map(position => {
+    pixel = tab.color_at(earlier_picture(position), 26.0, 26.0)
     (pixel.a, pixel.g > pixel.b)
   })
 
@@ -116,7 +114,7 @@ test "a ball that can't be kept is replaced only if its maker agrees" {
   expect tally(tab) == "1 stroke, 48 copies"
   tab.click("Starlight")
   tab.click("Replace")
-  expect tally(tab) == "8 strokes, 792 copies" and tab.count(row) == 0
+  expect tally(tab) == "8 strokes, 792 copies" and tab.count(earlier_row) == 0
   tab.click("Undo")
   expect tally(tab) == "1 stroke, 48 copies"
 }
@@ -131,7 +129,7 @@ test "strokes that the browser had no room for are asked about, and kept once it
   expect tally(tab) == "1 stroke, 60 copies" and tab.is_enabled("Undo")
   tab.set_storage_full(false)
   tab.click("Clear")
-  expect tab.texts(row) == captions([1])
+  expect tab.texts(earlier_row) == captions([1])
 }
 
 test "full storage brings no question about a ball that's in the row" {
@@ -140,7 +138,7 @@ test "full storage brings no question about a ball that's in the row" {
   tab.click("Earlier ball 3, 4 strokes")
   tab.set_storage_full(true)
   tab.click("Starlight")
-  expect tally(tab) == "8 strokes, 792 copies" and tab.count(row) == 5
+  expect tally(tab) == "8 strokes, 792 copies" and tab.count(earlier_row) == 5
 }
 
 test "a file isn't said to be opened if the ball stays" {
@@ -162,7 +160,7 @@ test "a tab that has missed another's work keeps that work, and the balls that i
   tab.store(:local, "earlier/0", "\{\"serial\":7,\"ball\":{two_strokes()}}", is_heard: false)
   tab.store(:local, "design", two_strokes().replace("snow", "pine"), is_heard: false)
   tab.click("Poinsettia")
-  expect tab.texts(row) == captions([2, 2])
+  expect tab.texts(earlier_row) == captions([2, 2])
 }
 
 test "a yes doesn't cover what another tab drew while the question was open" {
@@ -173,11 +171,7 @@ test "a yes doesn't cover what another tab drew while the question was open" {
   tab.set_storage_full(false)
   tab.store(:local, "design", two_strokes(), is_heard: each(true, false))
   tab.click("Replace")
-  expect tally(tab) == "8 strokes, 792 copies" and tab.texts(row) == captions([2])
-}
-
-fn click_dots(tab: BrowserTab, count: Int, x: F64) {
-  for i in 0..count { drag(tab, [(x, 0.1 * F64(i))]) }
+  expect tally(tab) == "8 strokes, 792 copies" and tab.texts(earlier_row) == captions([2])
 }
 
 // The first tab has three dots, two of which it couldn't save. The second has since saved five.
@@ -202,7 +196,7 @@ test "a tab that couldn't save keeps both its own ball and another tab's, as it 
   for _ in 0..2 {
     for tab in [first, second] {
       expect tab.count(css("dialog")) == 0 and tally(tab).starts_with("{count} strokes")
-      expect tab.texts(row) == captions([5, 3, 1])
+      expect tab.texts(earlier_row) == captions([5, 3, 1])
       tab.reload()
     }
   }
@@ -215,7 +209,7 @@ test "a tab that couldn't save keeps another tab's ball, as it goes on with its 
   if count == 4 { click_dots(first, 1, 0.6) } else { first.click("Undo") }
   first.reload()
   for tab in [first, second] {
-    expect tally(tab).starts_with("{count} strokes") and tab.texts(row) == captions([5, 1])
+    expect tally(tab).starts_with("{count} strokes") and tab.texts(earlier_row) == captions([5, 1])
   }
 }
 
@@ -245,7 +239,7 @@ test "a yes about another tab's ball doesn't cover the next one that it saves" {
   first.set_storage_full(false)
   click_dots(second, 1, 0.6)
   first.click("Replace")
-  expect tally(second).starts_with("2 strokes") and first.texts(row) == captions([6, 1])
+  expect tally(second).starts_with("2 strokes") and first.texts(earlier_row) == captions([6, 1])
 }
 
 test "a ball that leaves the row during a question is put back before it's replaced" {
@@ -259,16 +253,16 @@ test "a ball that leaves the row during a question is put back before it's repla
   first.set_storage_full(false)
   first.store(:local, "earlier/1", "\{\"serial\":8,\"ball\":{two_strokes()}}")
   first.click("Replace")
-  expect tally(first).starts_with("0 strokes") and first.texts(row) == captions([3, 2, 1])
+  expect tally(first).starts_with("0 strokes") and first.texts(earlier_row) == captions([3, 2, 1])
 }
 
 test "a tab that has missed another's work keeps it when it draws, but not for an idle Undo" {
   tab = open_still()
   tab.store(:local, "design", two_strokes(), is_heard: false)
   tab.press("ctrl+z")
-  expect tab.count(row) == 0
+  expect tab.count(earlier_row) == 0
   click_dots(tab, 2, 0.2)
-  expect tally(tab).starts_with("10 strokes") and tab.texts(row) == captions([2])
+  expect tally(tab).starts_with("10 strokes") and tab.texts(earlier_row) == captions([2])
 }
 
 test "a tab that can save again doesn't take its own last save for another tab's" {
@@ -281,5 +275,5 @@ test "a tab that can save again doesn't take its own last save for another tab's
   }
 
   tab.reload()
-  expect tally(tab).starts_with("5 strokes") and tab.count(row) == 0
+  expect tally(tab).starts_with("5 strokes") and tab.count(earlier_row) == 0
 }

@@ -1,32 +1,17 @@
 // The settings that fit the strips to a real bauble. Each piece is measured on its sheet's preview.
-import test_tabs { BrowserTab, TestColor, css, role, wait }
+import test_tabs { BrowserTab, TestColor, css, wait }
 
-import ./driving { color_named, open_still, sheet_at }
+import ./driving {
+  can_print, color_named, has_sheet, open_still, open_strips, refusals, reload_strips, sheet_at,
+}
 
 with test_tabs
-
-fn open_strips() -> BrowserTab {
-  tab = open_still()
-  tab.click("Unwrap & print")
-  tab
-}
-
-fn reload(tab: BrowserTab) {
-  tab.reload()
-  tab.click("Unwrap & print")
-}
-
-fn refusals(tab: BrowserTab) -> List<Text> { tab.texts(css("form [role=alert]")) }
-
-fn can_print(tab: BrowserTab) -> Bool { tab.is_enabled(css("form .primary")) }
-
-fn has_sheet(tab: BrowserTab, caption: Str) -> Bool { tab.is_visible(role(:img, caption)) }
 
 test "a size and a count that the last version kept still stand" {
   set_time_limit(2m)
   tab = open_still()
   tab.store(:local, "plan", `{"diameter":100,"strip_count":16}`)
-  reload(tab)
+  reload_strips(tab)
   expect tab.value("Diameter in mm") == "100" and tab.attribute("16", "aria-pressed") == "true"
   expect tab.value("Overlap in mm") == "0" and tab.value("Neck in mm") == "0"
   expect not tab.is_checked("Caps")
@@ -47,7 +32,7 @@ test "a way round is exact, and is remembered" {
       == [false, true, true, false]
     expect [27.1, 27.7, 154.3, 154.9].map(y => sheet_at(tab, 13.7, y).a > 0)
       == [false, true, true, false]
-    reload(tab)
+    reload_strips(tab)
   }
 
   tab.type("Diameter in mm", "81")
@@ -132,7 +117,7 @@ test "an overlap gives loose strips, and is remembered" {
   tab = open_strips()
   expect tab.value("Overlap in mm") == "0" and steps(tab) == "Print Cut Wrap Smooth Hang"
   tab.type("Overlap in mm", "2.5")
-  reload(tab)
+  reload_strips(tab)
   expect tab.value("Overlap in mm") == "2.5" and steps(tab) == "Print Cut Glue Smooth Hang"
   expect tab.is_enabled("Print 2 sheets")
   for typed in ["3.5", "1.2", "-1", ""] {
@@ -185,7 +170,7 @@ test "a neck of a quarter of the diameter is taken, and no more" {
   set_time_limit(2m)
   tab = open_strips()
   tab.type("Neck in mm", "20")
-  reload(tab)
+  reload_strips(tab)
   expect tab.value("Neck in mm") == "20" and can_print(tab)
   for typed in ["21", "-1", "7.5", ""] {
     tab.type("Neck in mm", typed)
@@ -228,7 +213,7 @@ test "caps go under the last strips, only the top one has a hole, and they're re
   tab.type("Overlap in mm", "2")
   tab.click("Caps")
   tab.type("Neck in mm", "14")
-  reload(tab)
+  reload_strips(tab)
   expect tab.is_checked("Caps") and tab.is_enabled("Print 2 sheets")
   expect has_sheet(
     tab,
@@ -270,7 +255,7 @@ test "a slip in the neck doesn't take back the size" {
   expect refusals(tab) == too_wide("60 mm across", 15) and not can_print(tab)
   expect has_sheet(tab, "Strips 1 to 12 of 12, for a ball 60 mm across")
   if each(true, false) {
-    reload(tab)
+    reload_strips(tab)
   } else {
     for name in ["Draw", "Unwrap & print"] { tab.click(name) }
   }

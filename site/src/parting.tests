@@ -4,7 +4,7 @@ import json
 import random
 import test_tabs { BrowserTab, css, wait }
 
-import ./driving { drag, open_file, open_still }
+import ./driving { ball_in, drag, earlier_picture, earlier_row, open_file, open_still, stored_ball }
 import ./rules/design { Design, Stroke }
 import ./rules/patterns { Pattern }
 import ./rules/shelf { Entry }
@@ -13,19 +13,13 @@ import ./rules/symmetry { Symmetry }
 
 with test_tabs
 
-fn ball_in(text: Text?) -> Design {
-  json.try_decode<Design>(text else "") else panic("the ball can be read")
-}
-
 // Chromium drops downloads that come too fast.
 fn shown_ball(tab: BrowserTab) -> Design {
   count = tab.downloads().size
   wait(1s)
   tab.click("Save")
-  ball_in(tab.downloads().get(count)?.text())
+  ball_in(tab.downloads()[count].text())
 }
-
-fn stored_ball(tab: BrowserTab) -> Design { ball_in(tab.stored(:local, "design")) }
 
 fn earlier_balls(tab: BrowserTab) -> List<Design> {
   [0, 1, 2, 3, 4].filter_map(place => {
@@ -57,11 +51,11 @@ fn edit_somehow(tab: BrowserTab, edit dice: random.Rng) {
 }
 
 fn replace_somehow(tab: BrowserTab, edit dice: random.Rng, step: Int) {
-  row_size = tab.count(css(".earlier button"))
+  row_size = tab.count(earlier_row)
   match dice.below(4) {
     0 => tab.click("Peppermint")
     1 if tab.is_enabled("Clear") => tab.click("Clear")
-    2 if row_size > 0 => tab.click(css(".earlier button:nth-child({dice.below(row_size) + 1})"))
+    2 if row_size > 0 => tab.click(earlier_picture(dice.below(row_size)))
     else => open_file(tab, json.encode(numbered_ball(step)))
   }
 }

@@ -1,17 +1,22 @@
-import test_tabs { BrowserTab, TestColor, css, open_tab, role, wait }
+import test_tabs { BrowserTab, TestColor, css, open_tab, wait }
 
-import ./driving { color_named, drag, open_still, sheet_at }
+import ./driving { color_named, drag, has_sheet, open_still, open_strips, reload_strips, sheet_at }
 
 with test_tabs
 
 const pixels_per_millimeter = 96.0 / 25.4
 
-// The dot is at 39.9 degrees north and 15.1 east, which is in the middle of the seventh strip. The
-// front of the ball is printed at (128, 91), and a degree is 0.698 mm.
-test "a dot is printed where it was drawn, and not in mirror image" {
-  tab = open_still()
+// The dot is at 39.9 degrees north and 15.1 east, and its mirror image has no copy.
+fn make_unmirrored_dot(tab: BrowserTab) {
   for name in ["Clear", "Tetrahedron", "Mirrors"] { tab.click(name) }
   drag(tab, [(0.2, 0.394)])
+}
+
+// That's in the middle of the seventh strip. The front of the ball is printed at (128, 91), and a
+// degree is 0.698 mm.
+test "a dot is printed where it was drawn, and not in mirror image" {
+  tab = open_still()
+  make_unmirrored_dot(tab)
   tab.click("Unwrap & print")
   expect color_named(sheet_at(tab, 138.5, 63.1)) == :rose
   expect color_named(sheet_at(tab, 117.5, 63.1)) == :midnight
@@ -29,8 +34,7 @@ fn printout_at(tab: BrowserTab, x: F64, y: F64) -> TestColor {
 // degrees east, and a degree is 0.524 mm.
 test "the printout has the dot too, and follows the size and the number of strips" {
   tab = open_still()
-  for name in ["Clear", "Tetrahedron", "Mirrors"] { tab.click(name) }
-  drag(tab, [(0.2, 0.394)])
+  make_unmirrored_dot(tab)
   tab.set_printing(true)
   expect color_named(printout_at(tab, 138.5, 63.1)) == :rose
   expect color_named(printout_at(tab, 117.5, 63.1)) == :midnight
@@ -43,17 +47,14 @@ test "the printout has the dot too, and follows the size and the number of strip
 }
 
 test "the printout follows what's drawn in another tab" {
-  (drawing, printing) = (open_still(), open_still())
-  for name in ["Clear", "Tetrahedron", "Mirrors"] { drawing.click(name) }
-  printing.click("Unwrap & print")
-  drag(drawing, [(0.2, 0.394)])
+  (drawing, printing) = (open_still(), open_strips())
+  make_unmirrored_dot(drawing)
   printing.set_printing(true)
   expect color_named(printout_at(printing, 138.5, 63.1)) == :rose
 }
 
 test "the strips for a ball of 60 mm are 188.5 mm across and 94.2 mm long" {
-  tab = open_still()
-  tab.click("Unwrap & print")
+  tab = open_strips()
   tab.type("Diameter in mm", "60")
   tab.click("8")
   expect tab.is_visible("188 mm around")
@@ -70,29 +71,25 @@ test "the strips for a ball of 60 mm are 188.5 mm across and 94.2 mm long" {
 // The second sheet has strips 10 to 12. The last is centered on 165 degrees east, so the star at
 // 144 east and 26.6 north is on the middle one, 7 mm right of its center and 23.2 mm up.
 test "a larger ball goes on to a second sheet, and its size is remembered" {
-  tab = open_still()
-  tab.click("Unwrap & print")
+  tab = open_strips()
   tab.type("Diameter in mm", "100")
-  tab.reload()
-  tab.click("Unwrap & print")
+  reload_strips(tab)
   expect tab.is_enabled("Print 2 sheets")
-  expect tab.is_visible(role(:img, "Strips 1 to 9 of 12, for a ball 100 mm across"))
-  expect tab.is_visible(role(:img, "Strips 10 to 12 of 12, for a ball 100 mm across"))
+  expect has_sheet(tab, "Strips 1 to 9 of 12, for a ball 100 mm across")
+  expect has_sheet(tab, "Strips 10 to 12 of 12, for a ball 100 mm across")
   expect color_named(sheet_at(tab, 135.0, 67.8, sheet: 2)) == :snow
 }
 
 test "a last strip that doesn't fit gets a sheet of its own" {
-  tab = open_still()
-  tab.click("Unwrap & print")
+  tab = open_strips()
   tab.type("Diameter in mm", "82")
-  expect tab.is_visible(role(:img, "Strip 12 of 12, for a ball 82 mm across"))
+  expect has_sheet(tab, "Strip 12 of 12, for a ball 82 mm across")
   expect [116.0, 128.0, 140.0].map(x => sheet_at(tab, x, 91.0, sheet: 2).a > 0)
     == [false, true, false]
 }
 
 test "a size that can't be printed is refused" {
-  tab = open_still()
-  tab.click("Unwrap & print")
+  tab = open_strips()
   for typed in ["", "29", "151", "80.5"] {
     tab.type("Diameter in mm", typed)
     expect tab.is_disabled("Print 1 sheet")
@@ -114,12 +111,10 @@ test "printing from the drawing gives only the strips, at their true size" {
 
 // A hidden tab has no frames, so its strips go on waiting.
 test "the browser's Print doesn't wait for the strips, and leaves out the notice" {
-  (drawing, printing) = (open_still(), open_still())
-  printing.click("Unwrap & print")
+  (drawing, printing) = (open_still(), open_strips())
   expect not printing.is_visible("Unwrapping…")
   printing.hide()
-  for name in ["Clear", "Tetrahedron", "Mirrors"] { drawing.click(name) }
-  drag(drawing, [(0.2, 0.394)])
+  make_unmirrored_dot(drawing)
   expect printing.is_visible("Unwrapping…")
   printing.set_printing(true)
   expect not printing.is_visible("Unwrapping…")

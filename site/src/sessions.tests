@@ -1,9 +1,11 @@
 // Long sessions of random steps in two tabs, against a plain model of Earlier balls.
 import json
 import random
-import test_tabs { BrowserTab, css }
+import test_tabs { BrowserTab }
 
-import ./driving { drag, open_file, open_still }
+import ./driving {
+  captions, drag, earlier_picture, earlier_row, open_file, open_still, stored_ball,
+}
 import ./rules/design { Design }
 import ./rules/patterns { Pattern }
 
@@ -12,9 +14,9 @@ with test_tabs
 // The ways to take the ball away.
 type Way = pattern(Pattern) | clear | open(Design) | earlier(position: Int)
 
-fn kept_ball(tab: BrowserTab) -> Design {
-  text = tab.stored(:local, "design") else return Pattern.starlight.design()
-  json.decode<Design>(text) catch _ { panic("the page keeps a ball that can be read") }
+// Nothing is stored until the first change.
+fn current_ball(tab: BrowserTab) -> Design {
+  if tab.stored(:local, "design") is none { Pattern.starlight.design() } else { stored_ball(tab) }
 }
 
 fn is_drawn(ball: Design) -> Bool {
@@ -37,7 +39,7 @@ fn replace_by(tab: BrowserTab, way: Way, ball: Design, row: [Design]) -> Design 
       file
     }
     :earlier(position) => {
-      tab.click(css(".earlier button:nth-child({position + 1})"))
+      tab.click(earlier_picture(position))
       row[position]
     }
   }
@@ -52,15 +54,11 @@ fn row_after(row: [Design], ball: Design, way: Way) -> List<Design> {
   after
 }
 
-fn captions(row: [Design]) -> List<Text> {
-  row.map(ball => ball.strokes.size.with_noun("stroke", "strokes"))
-}
-
 test "whatever replaces a drawn ball, it's in Earlier balls or its maker was asked" {
   set_time_limit(4m)
   var dice = random.new(each(1, 2, 3))
   tabs = [open_still(), open_still()]
-  var row = List<Design>(), files: List<Design> = [kept_ball(tabs[0])]
+  var row = List<Design>(), files: List<Design> = [current_ball(tabs[0])]
   for _ in 0..60 {
     tab = tabs[dice.below(2)]
     match dice.below(8) {
@@ -71,7 +69,7 @@ test "whatever replaces a drawn ball, it's in Earlier balls or its maker was ask
       else => drag(tab, [(dice.float() - 0.5, dice.float() - 0.5)])
     }
 
-    ball = kept_ball(tab)
+    ball = current_ball(tab)
     way: Way = match dice.below(6) {
       0 => :pattern(Pattern.all[dice.below(4)])
       1 => :open(files[dice.below(files.size)])
@@ -92,7 +90,9 @@ test "whatever replaces a drawn ball, it's in Earlier balls or its maker was ask
       row = row_after(row, ball, way)
     }
 
-    expect kept_ball(tab) == if is_full { ball } else { next }
-    for it in tabs { expect it.texts(css(".earlier button")) == captions(row) }
+    expect current_ball(tab) == if is_full { ball } else { next }
+    for it in tabs {
+      expect it.texts(earlier_row) == captions(row.map(kept => kept.strokes.size))
+    }
   }
 }

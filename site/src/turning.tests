@@ -1,6 +1,6 @@
-import test_tabs { css }
+import test_tabs
 
-import ./driving { begin_drag, drag, ink_at, open_still, pixel_of, point, stage, tally }
+import ./driving { begin_drag, drag, glaze_at, ink_at, open_still, pixel_of, point, stage, tally }
 
 with test_tabs
 
@@ -83,10 +83,9 @@ test "a mouse that moves while a finger is down doesn't join in" {
 
 test "the guides can be put away" {
   tab = open_still()
-  (x, y) = pixel_of(tab, (0.0, 0.0))
-  with_guides = tab.color_at(css("#glaze"), x, y).a
+  with_guides = glaze_at(tab, (0.0, 0.0)).a
   tab.click("Guides")
-  expect tab.color_at(css("#glaze"), x, y).a < with_guides - 40
+  expect glaze_at(tab, (0.0, 0.0)).a < with_guides - 40
 }
 
 test "drawing stops the spin" {

@@ -1,15 +1,14 @@
 import test_tabs { BrowserTab, css, wait }
 
-import ./driving { drag, make_my_dot, open_still, tally }
+import ./driving { drag, earlier_row, make_my_dot, open_still, stored_text, tally }
 
 with test_tabs
 
 const notice: Text = css(".toast")
-const row: Text = css(".earlier button")
 
 // Returns the half that's left.
 fn cut_in_half(tab: BrowserTab, key: Str, is_heard: Bool = false) -> Text {
-  text = tab.stored(:local, key) else panic("nothing is kept there")
+  text = stored_text(tab, key)
   half: Text = text.first_bytes(text.size / 2)
   tab.store(:local, key, half, is_heard: is_heard)
   half
@@ -69,7 +68,8 @@ test "an earlier ball that can't be read costs none of the others, and gives up 
 
   half = cut_in_half(tab, "earlier/2")
   tab.reload()
-  expect tab.count(row) == 4 and tab.has_text(notice, "One of your earlier balls couldn’t be read.")
+  expect tab.count(earlier_row) == 4
+    and tab.has_text(notice, "One of your earlier balls couldn’t be read.")
   tab.click("Starlight")
   make_my_dot(tab)
   tab.click("Clear")
