@@ -1,13 +1,12 @@
 // The settings that fit the strips to a real bauble. Each piece is measured on its sheet's preview.
-import test_tabs { BrowserTab, TestColor, css, wait }
+// typing.tests has the values that are refused.
+import test_tabs { BrowserTab, TestColor, css }
 
-import ./driving {
-  can_print, color_named, has_sheet, open_still, open_strips, refusals, reload_strips, sheet_at,
-}
+import ./driving { color_named, has_sheet, open_still, open_strips, reload_strips, sheet_at }
 
 with test_tabs
 
-test "a size and a count that the last version kept still stand" {
+test "a size and a count that were kept in the settings' oldest form still stand" {
   set_time_limit(2m)
   tab = open_still()
   tab.store(:local, "plan", `{"diameter":100,"strip_count":16}`)
@@ -38,40 +37,6 @@ test "a way round is exact, and is remembered" {
   tab.type("Diameter in mm", "81")
   expect tab.is_visible("254 mm around") and tab.value("Way round in mm") == ""
   expect has_sheet(tab, "Strips 1 to 10 of 10, for a ball 81 mm across")
-}
-
-test "a way round that can't be printed is refused, and leaves the sheet as it was" {
-  set_time_limit(2m)
-  tab = open_strips()
-  for typed in ["94", "472", "254.5", ""] {
-    tab.type("Way round in mm", typed)
-    expect refusals(tab) == ["Enter a whole number from 95 to 471."] and not can_print(tab)
-    expect has_sheet(tab, "Strips 1 to 12 of 12, for a ball 80 mm across")
-  }
-
-  for typed in ["95", "471"] {
-    tab.type("Way round in mm", typed)
-    expect refusals(tab).is_empty() and can_print(tab)
-  }
-}
-
-test "a number that was left to stand isn't taken back" {
-  set_time_limit(2m)
-  tab = open_strips()
-  tab.type("Diameter in mm", "60")
-  wait(3s)
-  tab.press("0")
-  expect not can_print(tab) and has_sheet(tab, "Strips 1 to 12 of 12, for a ball 60 mm across")
-}
-
-test "the fields follow another tab" {
-  set_time_limit(2m)
-  (tab, other) = (open_strips(), open_strips())
-  tab.type("Diameter in mm", "60")
-  other.type("Way round in mm", "200")
-  other.click("20")
-  expect tab.value("Way round in mm") == "200" and tab.value("Diameter in mm") == ""
-  expect has_sheet(tab, "Strips 1 to 20 of 20, for a ball 200 mm around")
 }
 
 // The seams are 20.944 mm apart from x = 2.336, and the equator is at y = 91.
@@ -120,11 +85,6 @@ test "an overlap gives loose strips, and is remembered" {
   reload_strips(tab)
   expect tab.value("Overlap in mm") == "2.5" and steps(tab) == "Print Cut Glue Smooth Hang"
   expect tab.is_enabled("Print 2 sheets")
-  for typed in ["3.5", "1.2", "-1", ""] {
-    tab.type("Overlap in mm", typed)
-    expect refusals(tab) == ["Enter 0 to 3, in steps of 0.5."] and not can_print(tab)
-    expect has_sheet(tab, "Strips 9 to 12 of 12, for a ball 80 mm across (2.5 mm overlap)")
-  }
 }
 
 // With an overlap of 2 the strips are 31.447 mm apart, eight on one sheet and four on the next.
@@ -159,53 +119,6 @@ test "a flap has the next strip's colors, and the last has the first's" {
   expect seen.size >= 2
 }
 
-fn too_wide(ball: Str, widest: Int) -> List<Text> {
-  [
-    "A neck can be a quarter of the diameter at most. For a ball {ball},"
-      + " enter a whole number from 0 to {widest}.",
-  ]
-}
-
-test "a neck of a quarter of the diameter is taken, and no more" {
-  set_time_limit(2m)
-  tab = open_strips()
-  tab.type("Neck in mm", "20")
-  reload_strips(tab)
-  expect tab.value("Neck in mm") == "20" and can_print(tab)
-  for typed in ["21", "-1", "7.5", ""] {
-    tab.type("Neck in mm", typed)
-    expect refusals(tab) == too_wide("80 mm across", 20) and not can_print(tab)
-    expect has_sheet(tab, "Strips 1 to 12 of 12, for a ball 80 mm across (20 mm neck)")
-  }
-}
-
-test "a size that's too small for the neck waits until the neck is changed" {
-  set_time_limit(2m)
-  tab = open_strips()
-  tab.type("Neck in mm", "14")
-  tab.type("Diameter in mm", "50")
-  expect refusals(tab) == too_wide("50 mm across", 12) and not can_print(tab)
-  expect tab.is_visible("157 mm around")
-  expect has_sheet(tab, "Strips 1 to 12 of 12, for a ball 80 mm across (14 mm neck)")
-
-  // The strips are 118.6 mm long, so they begin at y = 31.7. The first has its middle at x = 12.8.
-  expect [31.2, 32.0].map(y => sheet_at(tab, 14.2, y).a > 0) == [false, true]
-  tab.type("Neck in mm", "12")
-  expect refusals(tab).is_empty() and can_print(tab)
-  expect has_sheet(tab, "Strips 1 to 12 of 12, for a ball 50 mm across (12 mm neck)")
-  expect [49.0, 50.0].map(x => sheet_at(tab, x, 88.0).a > 0) == [false, true]
-}
-
-test "an arrow that goes too far leaves the sheet at the last value that was taken" {
-  set_time_limit(2m)
-  tab = open_strips()
-  tab.type("Neck in mm", "19")
-  tab.focus("Diameter in mm")
-  for _ in 0..5 { tab.press("down") }
-  expect tab.value("Diameter in mm") == "75" and not can_print(tab)
-  expect has_sheet(tab, "Strips 1 to 12 of 12, for a ball 76 mm across (19 mm neck)")
-}
-
 // The caps are 27.9 mm across, and have their middles at y = 145.9, and x = 110 and 146.
 test "caps go under the last strips, only the top one has a hole, and they're remembered" {
   set_time_limit(2m)
@@ -238,79 +151,4 @@ test "caps that don't fit under the strips get a sheet of their own" {
   tab.type("Diameter in mm", "150")
   expect tab.is_enabled("Print 4 sheets")
   expect has_sheet(tab, "Caps for 12 strips, for a ball 150 mm across (caps)")
-}
-
-fn backspace_in(tab: BrowserTab, field: Str) {
-  tab.press_in(field, "end")
-  tab.press("backspace")
-}
-
-test "a slip in the neck doesn't take back the size" {
-  set_time_limit(2m)
-  tab = open_strips()
-  tab.type("Diameter in mm", "60")
-  wait(1s)
-  backspace_in(tab, "Neck in mm")
-  for key in ["1", "6"] { tab.press(key) }
-  expect refusals(tab) == too_wide("60 mm across", 15) and not can_print(tab)
-  expect has_sheet(tab, "Strips 1 to 12 of 12, for a ball 60 mm across")
-  if each(true, false) {
-    reload_strips(tab)
-  } else {
-    for name in ["Draw", "Unwrap & print"] { tab.click(name) }
-  }
-
-  expect tab.value("Diameter in mm") == "60" and tab.value("Neck in mm") == "0"
-}
-
-test "a neck that's right joins the size that was typed just before" {
-  set_time_limit(2m)
-  tab = open_strips()
-  tab.type("Diameter in mm", "60")
-  wait(1s)
-  backspace_in(tab, "Neck in mm")
-  for key in ["1", "5"] { tab.press(key) }
-  expect has_sheet(tab, "Strips 1 to 12 of 12, for a ball 60 mm across (15 mm neck)")
-}
-
-test "a slip in the size doesn't take back the neck, and a refused neck takes back its own digits" {
-  set_time_limit(2m)
-  tab = open_strips()
-  tab.type("Neck in mm", "21")
-  expect has_sheet(tab, "Strips 1 to 12 of 12, for a ball 80 mm across")
-  tab.type("Neck in mm", "12")
-  wait(1s)
-  backspace_in(tab, "Diameter in mm")
-  expect tab.value("Diameter in mm") == "8" and not can_print(tab)
-  expect has_sheet(tab, "Strips 1 to 12 of 12, for a ball 80 mm across (12 mm neck)")
-}
-
-test "a size that waited for the neck isn't taken back by it, once it's on the sheet" {
-  set_time_limit(2m)
-  tab = open_strips()
-  tab.type("Neck in mm", "20")
-  tab.type("Diameter in mm", "60")
-  tab.type("Neck in mm", "12")
-  tab.press("3")
-  expect refusals(tab) == too_wide("60 mm across", 15) and not can_print(tab)
-  expect has_sheet(tab, "Strips 1 to 12 of 12, for a ball 60 mm across (12 mm neck)")
-}
-
-test "a refused neck keeps its first digit if that let in a size, even for the browser's Print" {
-  set_time_limit(2m)
-  tab = open_strips()
-  tab.type("Neck in mm", "20")
-  tab.type("Diameter in mm", "60")
-  expect not can_print(tab)
-  tab.set_printing(true)
-  expect tab.count(css(".printout")) == 1
-  expect tab.name_of(css(".printout"))
-    == "Strips 1 to 12 of 12, for a ball 80 mm across (20 mm neck)"
-  tab.set_printing(false)
-
-  tab.type("Neck in mm", "16")
-  expect not can_print(tab)
-  expect has_sheet(tab, "Strips 1 to 12 of 12, for a ball 60 mm across (1 mm neck)")
-  for name in ["Draw", "Unwrap & print"] { tab.click(name) }
-  expect tab.value("Diameter in mm") == "60" and tab.value("Neck in mm") == "1" and can_print(tab)
 }

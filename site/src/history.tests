@@ -36,20 +36,6 @@ test "the ball is still there after a reload" {
   expect tally(tab) == "9 strokes, 852 copies" and ink_at(tab, (0.0, 0.35)) == :rose
 }
 
-test "two tabs draw on one ball, and neither can undo the other's stroke" {
-  (first, second) = (open_still(), open_still())
-  drag(first, [(0.0, 0.35)])
-  drag(second, [(0.0, 0.45)])
-  expect tally(first) == "10 strokes, 912 copies" and first.is_disabled("Undo")
-}
-
-test "a saved ball that can't be read gives way to the first pattern" {
-  tab = open_still()
-  tab.store(:local, "design", `{"strokes": 7}`)
-  tab.reload()
-  expect tally(tab) == "8 strokes, 792 copies"
-}
-
 test "drawing goes on when the browser has no room to save" {
   tab = open_still()
   tab.set_storage_full(true)

@@ -88,18 +88,6 @@ test "a last strip that doesn't fit gets a sheet of its own" {
     == [false, true, false]
 }
 
-test "a size that can't be printed is refused" {
-  tab = open_strips()
-  for typed in ["", "29", "151", "80.5"] {
-    tab.type("Diameter in mm", typed)
-    expect tab.is_disabled("Print 1 sheet")
-      and tab.is_visible("Enter a whole number from 30 to 150.")
-  }
-
-  tab.type("Diameter in mm", "30")
-  expect tab.is_enabled("Print 1 sheet")
-}
-
 test "printing from the drawing gives only the strips, at their true size" {
   tab = open_still()
   tab.set_printing(true)

@@ -19,6 +19,13 @@ fn saved_text(tab: BrowserTab) -> Text? {
   tab.downloads().last()?.text()
 }
 
+test "a saved ball that can't be read gives way to the first pattern" {
+  tab = open_still()
+  tab.store(:local, "design", `{"strokes": 7}`)
+  tab.reload()
+  expect tally(tab) == "8 strokes, 792 copies"
+}
+
 test "a kept ball that can't be read is owned up to, and its text can be saved" {
   tab = open_still()
   expect tab.count(notice) == 0
