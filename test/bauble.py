@@ -5,40 +5,18 @@ It goes only by what's on the paper. The ball has dots of several sizes round bo
 equator, which aren't their own mirror image.
 """
 import cmath
-import itertools
 import math
 import re
 
 from browser import A4, LETTER, open_page
+from globe import at, turns_of
 from printer import MIDNIGHT, MM_PER_POINT, ROSE, WHITE, cut_out
+from saved import ball, dot, plan
 
 # A latitude, a longitude and a radius. A tetrahedron's turns give each dot eleven more.
 DOTS = [(1.30, 0.2, 0.07), (1.25, 0.9, 0.04), (-1.27, 0.3, 0.08), (-1.33, 1.1, 0.04), (0.1, 0.6, 0.2)]
-
-
-def at(latitude, longitude):
-    ring = math.cos(latitude)
-    return (ring * math.sin(longitude), math.sin(latitude), ring * math.cos(longitude))
-
-
-def copies(point):
-    """A tetrahedron's turns are the even shuffles of its corners."""
-    corners = [(0, 1, 0)] + [at(math.asin(-1 / 3), i * math.tau / 3) for i in range(3)]
-    weights = [0.75 * sum(a * b for a, b in zip(point, corner)) for corner in corners]
-    for order in itertools.permutations(range(4)):
-        if sum(a > b for a, b in itertools.combinations(order, 2)) % 2 == 0:
-            yield [sum(weights[i] * part for i, part in zip(order, axis)) for axis in zip(*corners)]
-
-
-DISCS = [(center, radius) for *place, radius in DOTS for center in copies(at(*place))]
-DESIGN = {
-    "symmetry": {"solid": "tetrahedron", "has_mirrors": False},
-    "paper": "midnight",
-    "strokes": [
-        {"shape": {"dot": dict(zip("xyz", at(*place)))}, "color": "rose", "width": size / 1.25, "reach": 0}
-        for *place, size in DOTS
-    ],
-}
+DISCS = [(center, radius) for *place, radius in DOTS for center in turns_of(at(*place))]
+DESIGN = ball("tetrahedron", [dot(at(*place), radius) for *place, radius in DOTS], has_mirrors=False)
 
 
 def drawn_at(point):
@@ -83,11 +61,10 @@ def check_cap(piece, north, radius, hole):
 
 
 def check(page, diameter, count, overlap, neck, above, below, hole):
-    plan = {"size": {"across": diameter}, "strip_count": count, "overlap_halves": 2 * overlap}
-    plan |= {"stet_version": 2, "has_caps": True, "neck": neck}
+    settings = plan(diameter, count, overlap, has_caps=True, neck=neck)
     sheets = "[...document.querySelectorAll('.printout')].map(it => it.toDataURL()).join()"
     for paper in [A4, LETTER]:
-        page.visit(plan=plan, design=DESIGN)
+        page.visit(plan=settings, design=DESIGN)
         direct = page.print_to_pdf(paper)
         width = float(re.search(rb"/MediaBox \[0 0 ([\d.]+)", direct)[1]) * MM_PER_POINT
         assert abs(width - paper[0]) < 0.5, f"The paper is {width} mm wide."
@@ -106,7 +83,7 @@ def check(page, diameter, count, overlap, neck, above, below, hole):
 
     # Unwrap & print has the same sheets, and as many pages as its button says.
     from_drawing = page.run(sheets)
-    page.visit(plan=plan, design=DESIGN)
+    page.visit(plan=settings, design=DESIGN)
     page.click("Unwrap & print")
     page.wait_until("document.querySelector('.printout')?.width > 300")
     assert page.run(sheets) == from_drawing, "The browser's own Print gives other sheets."

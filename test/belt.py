@@ -9,21 +9,19 @@ import math
 
 from browser import LETTER, open_page
 from printer import MIDNIGHT, ROSE, cut_out
+from saved import ball, plan, spot, stroke
 
 RADIUS, TILT = 40, 0.3
 PITCH = math.tau * RADIUS / 12
-BARE = {"symmetry": {"solid": "tetrahedron", "has_mirrors": True}, "paper": "midnight", "strokes": []}
-JOINED = {"diameter": 80, "strip_count": 12}
-LOOSE = {"stet_version": 2, "size": {"across": 80}, "strip_count": 12, "overlap_halves": 4}
 
 
 def print_pieces(page):
     return list(cut_out(page.print_to_pdf(), LETTER))
 
 
-def draw(page, latitudes, plan=JOINED, buttons=()):
+def draw(page, latitudes, buttons=(), **settings):
     """Drags the Ring from the top pole through these latitudes, down the front, and prints it."""
-    page.visit(plan=plan, design=BARE)
+    page.visit(plan=plan(**settings), design=ball("tetrahedron", [], has_mirrors=True))
     for name in ["Ring", *buttons]:
         page.click(name)
     places = [page.pixel_of((0, math.sin(math.radians(it) - TILT))) for it in [90, *latitudes]]
@@ -117,7 +115,7 @@ with open_page() as page:
     check_level(*draw(page, [0, 45]), 31.4)
     check_covered(*draw(page, [4], buttons=["Fill"]))
 
-    *strips, top, bottom = draw(page, [4], plan=LOOSE | {"has_caps": True})
+    *strips, top, bottom = draw(page, [4], overlap=2, has_caps=True)
     assert len(strips) == 12
     for strip in strips:
         check_unbroken(strip)
@@ -126,6 +124,6 @@ with open_page() as page:
     check_cap(bottom)
 
     # This is the largest ring that could be saved before there were belts.
-    ring = {"shape": {"ring": [{"x": 0, "y": 1, "z": 0}, 1.45]}, "color": "rose", "width": 0.016}
-    page.visit(plan=JOINED, design=BARE | {"strokes": [ring | {"reach": 0.04}]})
+    ring = stroke({"ring": [spot((0, 1, 0)), 1.45]}, "rose", width=0.016, reach=0.04)
+    page.visit(plan=plan(), design=ball("tetrahedron", [ring], has_mirrors=True))
     check_level(*print_pieces(page), 4.8)

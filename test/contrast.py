@@ -3,7 +3,7 @@
 import collections
 
 from browser import open_page
-from scribbles import scribbled
+from saved import scribbled
 
 PIXELS = """async png => {
     const bytes = Uint8Array.from(atob(png), it => it.charCodeAt(0))

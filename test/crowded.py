@@ -4,7 +4,7 @@
 A page test's clock stands still while the page works, so it can't see a wait.
 """
 from browser import open_page
-from scribbles import scribbled
+from saved import scribbled
 
 # Notes, as each frame begins, the time, whether the notice is in view, and what the sheet has on it.
 RECORDER = """(function record() {

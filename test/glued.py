@@ -4,47 +4,29 @@
 It goes only by what's on the paper: a strip's number says where it goes, and which end is up. The
 dots aren't their own mirror image, so a flipped, shuffled or misnumbered sheet doesn't pass.
 """
-import itertools
 import math
 
-from printer import joined_strips, print_to_pdf
+from globe import at, blend, turns_of
+from printer import ROSE, joined_strips, print_to_pdf
+from saved import ball, dot, plan
 
-INK = (0xF4, 0xA3, 0xB4)
-DOT_RADIUS = 0.125
-
-
-def at(latitude, longitude):
-    ring = math.cos(latitude)
-    return (ring * math.sin(longitude), math.sin(latitude), ring * math.cos(longitude))
+DOT_CENTER, DOT_RADIUS = blend([0, 3, 7, 13]), 0.125
 
 
-def dot_centers():
-    """A tetrahedron's turns are the even shuffles of its corners."""
-    corners = [(0, 1, 0)] + [at(math.asin(-1 / 3), i * math.tau / 3) for i in range(3)]
-    for weights in itertools.permutations([0, 3, 7, 13]):
-        if sum(a > b for a, b in itertools.combinations(weights, 2)) % 2 == 0:
-            blend = [sum(w * part for w, part in zip(weights, axis)) for axis in zip(*corners)]
-            yield tuple(part / math.hypot(*blend) for part in blend)
-
-
-def cut_out(pdf, radius, count):
+def inked_strips(pdf, radius, count):
     """Each strip's label, and its ink's corners in radii from its middle, with the label on top."""
     for strip in joined_strips(pdf):
-        ink = [corner for shape in strip.shapes if shape.color == INK for corner in shape.corners]
+        ink = [corner for shape in strip.shapes if shape.color == ROSE for corner in shape.corners]
         right = strip.label.right / abs(strip.label.right)
         places = ((corner - strip.middle) / right / radius for corner in ink)
         yield strip.label, [place for place in places if abs(place.real) < math.pi / count]
 
 
 def check(diameter, count):
-    centers, radius = list(dot_centers()), diameter / 2
-    dot = {"shape": {"dot": dict(zip("xyz", centers[0]))}, "color": "rose", "width": 0.1, "reach": 0}
-    symmetry = {"solid": "tetrahedron", "has_mirrors": False}
-    pdf = print_to_pdf(
-        plan={"diameter": diameter, "strip_count": count},
-        design={"symmetry": symmetry, "paper": "midnight", "strokes": [dot]},
-    )
-    strips = list(cut_out(pdf, radius, count))
+    centers, radius = list(turns_of(DOT_CENTER)), diameter / 2
+    design = ball("tetrahedron", [dot(DOT_CENTER, DOT_RADIUS)], has_mirrors=False)
+    pdf = print_to_pdf(plan=plan(diameter, count), design=design)
+    strips = list(inked_strips(pdf, radius, count))
 
     # A font has its digits in order, so the first strip's 1 gives away the rest.
     zero = strips[0][0].glyphs[0] - 1

@@ -7,7 +7,7 @@ import time
 
 from browser import open_page
 from printer import streams
-from scribbles import scribbled
+from saved import plan, scribbled
 
 # Tells the page that the browser is about to print, and notes whether it then says "Unwrapping…".
 # The browser lets promises settle before it prints, but gives the page no frame or timer.
@@ -73,7 +73,7 @@ def check_every_canvas():
     """This has a full row of earlier balls and several sheets, and a restart in each step."""
     earlier = {f"earlier/{i}": {"serial": i, "ball": scribbled(1 + i % 2)} for i in range(5)}
     blank = []
-    with open_page(plan={"diameter": 100, "strip_count": 12}, **earlier) as page:
+    with open_page(plan=plan(diameter=100), **earlier) as page:
         for step in ["Draw", "Unwrap & print"]:
             page.click(step)
             before = steady(page, canvases)

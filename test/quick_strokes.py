@@ -7,7 +7,7 @@ import math
 import time
 
 from browser import open_page
-from scribbles import scribbled
+from saved import scribbled
 
 PALM = (560, 560)
 

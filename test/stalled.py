@@ -6,13 +6,12 @@ Both have to end with the same ball, turned the same way. Steps are as in hands.
 import random
 
 from browser import open_page
+from saved import ball, dot
 
 STALL = "{ const end = performance.now() + 250; while (performance.now() < end); }"
 
 # Its one stroke has a copy under the middle of the stage, for the eraser to find.
-MIDDLE = {"x": 0, "y": 0.29552, "z": 0.95534}
-DOT = {"shape": {"dot": MIDDLE}, "color": "gold", "width": 0.2, "reach": 0}
-BALL = {"symmetry": {"solid": "cube", "has_mirrors": False}, "paper": "midnight", "strokes": [DOT]}
+BALL = ball("cube", [dot((0, 0.29552, 0.95534), 0.25, "gold")], has_mirrors=False)
 
 
 def gesture(dice, pointer, comes_back):

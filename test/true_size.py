@@ -9,6 +9,7 @@ import sys
 
 from browser import open_page
 from printer import MM_PER_POINT, joined_strips, print_to_pdf, streams, transformed
+from saved import plan
 
 # Chromium lays a PDF out at 300 dots to the inch.
 DOTS_PER_MM = 300 / 25.4
@@ -63,14 +64,17 @@ def check_from_strips():
     assert abs(equator - 251.3) <= 0.5, f"The strips are {equator:.1f} mm across."
 
 
-def check_from_drawing():
-    for diameter, sheets in [(80, 1), (100, 2), (150, 3)]:
-        pdf = print_to_pdf(plan={"diameter": diameter, "strip_count": 12})
-        pages, strips = pdf.count(b"/MediaBox"), strip_diameters(pdf)
-        is_true = all(abs(size / diameter - 1) < 0.001 for strip in strips for size in strip)
-        if pages != sheets or len(strips) != 12 or not is_true:
-            sys.exit(f"A ball of {diameter} mm took {pages} sheets, with strips for {strips}.")
+def check_from_drawing(settings, diameter, count, sheets):
+    pdf = print_to_pdf(plan=settings)
+    pages, strips = pdf.count(b"/MediaBox"), strip_diameters(pdf, count)
+    is_true = all(abs(size / diameter - 1) < 0.001 for strip in strips for size in strip)
+    if pages != sheets or len(strips) != count or not is_true:
+        sys.exit(f"A ball of {diameter} mm took {pages} sheets, with strips for {strips}.")
 
 
-check_from_drawing()
+for diameter, sheets in [(80, 1), (100, 2), (150, 3)]:
+    check_from_drawing(plan(diameter), diameter, 12, sheets)
+
+# A browser may still have settings in their oldest form, from before there were flaps and caps.
+check_from_drawing({"diameter": 100, "strip_count": 16}, 100, 16, sheets=2)
 check_from_strips()
