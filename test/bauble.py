@@ -10,7 +10,7 @@ import re
 
 from browser import A4, LETTER, open_page
 from globe import at, turns_of
-from printer import MIDNIGHT, MM_PER_POINT, ROSE, WHITE, cut_out
+from printer import MIDNIGHT, MM_PER_POINT, ROSE, WHITE, check_numbers, cut_out
 from saved import ball, dot, plan
 
 # A latitude, a longitude and a radius. A tetrahedron's turns give each dot eleven more.
@@ -69,11 +69,7 @@ def check(page, diameter, count, overlap, neck, above, below, hole):
         width = float(re.search(rb"/MediaBox \[0 0 ([\d.]+)", direct)[1]) * MM_PER_POINT
         assert abs(width - paper[0]) < 0.5, f"The paper is {width} mm wide."
         *strips, top, bottom = cut_out(direct, paper)
-
-        # A font has its digits in order, so the first strip's 1 gives away the rest.
-        zero = strips[0].label.glyphs[0] - 1
-        numbers = ["".join(str(glyph - zero) for glyph in it.label.glyphs) for it in strips]
-        assert numbers == [str(i + 1) for i in range(count)], f"The strips are numbered {numbers}."
+        check_numbers([strip.label for strip in strips], count)
         assert all(it.tag for it in strips) and not top.tag + bottom.tag, "Only strips have tags."
         assert [len(it.label.glyphs) for it in (top, bottom)] == [len("Top"), len("Bottom")]
         for position, strip in enumerate(strips):
@@ -84,8 +80,7 @@ def check(page, diameter, count, overlap, neck, above, below, hole):
     # Unwrap & print has the same sheets, and as many pages as its button says.
     from_drawing = page.run(sheets)
     page.visit(plan=settings, design=DESIGN)
-    page.click("Unwrap & print")
-    page.wait_until("document.querySelector('.printout')?.width > 300")
+    page.unwrap()
     assert page.run(sheets) == from_drawing, "The browser's own Print gives other sheets."
     promised = int(page.run("document.querySelector('form .primary').innerText").split()[1])
     for pdf in [direct, page.print_to_pdf(A4), page.print_to_pdf(LETTER)]:

@@ -15,6 +15,9 @@ import time
 
 A4, LETTER = (210, 297), (215.9, 279.4)
 
+# A new canvas is this many pixels wide. The page gives a sheet its own size as it paints it.
+UNPAINTED_WIDTH = 300
+
 
 class QuietHandler(http.server.SimpleHTTPRequestHandler):
     def log_message(self, *args):
@@ -146,6 +149,11 @@ class Page:
         place = self.middle_of(name)
         self.step("mouse", "down", place)
         self.step("mouse", "up", place)
+
+    def unwrap(self):
+        """Goes to Unwrap & print, and waits until the first sheet has been painted."""
+        self.click("Unwrap & print")
+        self.wait_until(f"document.querySelector('.printout')?.width > {UNPAINTED_WIDTH}")
 
     def tally(self):
         return self.run("document.querySelector('.tally').innerText")

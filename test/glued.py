@@ -7,7 +7,7 @@ dots aren't their own mirror image, so a flipped, shuffled or misnumbered sheet 
 import math
 
 from globe import at, blend, turns_of
-from printer import ROSE, joined_strips, print_to_pdf
+from printer import ROSE, check_numbers, joined_strips, print_to_pdf
 from saved import ball, dot, plan
 
 DOT_CENTER, DOT_RADIUS = blend([0, 3, 7, 13]), 0.125
@@ -27,11 +27,7 @@ def check(diameter, count):
     design = ball("tetrahedron", [dot(DOT_CENTER, DOT_RADIUS)], has_mirrors=False)
     pdf = print_to_pdf(plan=plan(diameter, count), design=design)
     strips = list(inked_strips(pdf, radius, count))
-
-    # A font has its digits in order, so the first strip's 1 gives away the rest.
-    zero = strips[0][0].glyphs[0] - 1
-    numbers = ["".join(str(glyph - zero) for glyph in label.glyphs) for label, _ in strips]
-    assert numbers == [str(i + 1) for i in range(count)], f"The strips are numbered {numbers}."
+    check_numbers([label for label, _ in strips], count)
 
     rims = {center: [] for center in centers}
     for i, (_, places) in enumerate(strips):

@@ -57,8 +57,7 @@ def check_drawing():
 
 def check_strips():
     with open_page() as page:
-        page.click("Unwrap & print")
-        page.wait_until("document.querySelector('.printout')?.width > 300")
+        page.unwrap()
         shown, printed = steady(page, screen), printout(page)
         assert comes_back(page, screen, shown, 6), "The strips didn't come back."
         assert printout(page) == printed and printed[0] == 1, "The printout has changed."

@@ -20,8 +20,7 @@ def check_printed_once(page):
 
 
 with open_page() as page:
-    page.click("Unwrap & print")
-    page.wait_until("document.querySelector('.printout')?.width > 300")
+    page.unwrap()
     page.run(SPY)
     page.click("Print 1 sheet")
     check_printed_once(page)

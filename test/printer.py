@@ -34,8 +34,11 @@ def transformed(outer, a, b, c, d, e, f):
 
 
 def read_page(stream):
-    """The filled shapes and the runs of text. A shape has the loops that it's clipped to, if any."""
-    shapes, labels, stack, loops = [], [], [], []
+    """The filled shapes, the runs of text, and the width and height of each picture.
+
+    A shape has the loops that it's clipped to, if any.
+    """
+    shapes, labels, pictures, stack, loops = [], [], [], [], []
     place, color, clip = lambda x, y: complex(x, y) * MM_PER_POINT, None, []
     for line in stream.decode("latin-1").splitlines():
         *words, operator = line.split(" ")
@@ -63,11 +66,27 @@ def read_page(stream):
         elif operator == "Tj":
             code = words[-1].strip("<>")
             labels[-1].glyphs.extend(int(code[i : i + 4], 16) for i in range(0, len(code), 4))
-    return shapes, labels
+        elif operator == "Do":
+            pictures.append((abs(place(1, 0) - place(0, 0)), abs(place(0, 1) - place(0, 0))))
+    return shapes, labels, pictures
 
 
 def pages(pdf):
-    return [read_page(stream) for stream in streams(pdf) if b" Tj\n" in stream]
+    """The shapes and labels of each sheet that wasn't sent as a picture."""
+    return [read_page(stream)[:2] for stream in streams(pdf) if b" Tj\n" in stream]
+
+
+def picture_size(pdf):
+    """The width and height on paper of the first picture."""
+    _, _, pictures = read_page(next(it for it in streams(pdf) if b" Do\n" in it[:2000]))
+    return pictures[0]
+
+
+def check_numbers(labels, count):
+    """A font has its digits in order, so the first strip's 1 gives away the rest."""
+    zero = labels[0].glyphs[0] - 1
+    numbers = ["".join(str(glyph - zero) for glyph in label.glyphs) for label in labels]
+    assert numbers == [str(i + 1) for i in range(count)], f"The strips are numbered {numbers}."
 
 
 def joined_strips(pdf):

@@ -8,7 +8,7 @@ import re
 import sys
 
 from browser import open_page
-from printer import MM_PER_POINT, joined_strips, print_to_pdf, streams, transformed
+from printer import joined_strips, picture_size, print_to_pdf, streams
 from saved import plan
 
 # Chromium lays a PDF out at 300 dots to the inch.
@@ -22,21 +22,6 @@ def strip_diameters(pdf, count=12):
     return [(it.width * count / math.pi, it.length * 2 / math.pi) for it in joined_strips(pdf)]
 
 
-def picture_size(pdf):
-    """The width and height on paper, in millimeters, of the one picture."""
-    page = next(stream for stream in streams(pdf) if b" Do\n" in stream[:2000])
-    place, stack = lambda x, y: complex(x, y) * MM_PER_POINT, []
-    for *words, operator in (line.split(" ") for line in page.decode().splitlines()):
-        if operator == "q":
-            stack.append(place)
-        elif operator == "Q":
-            place = stack.pop()
-        elif operator == "cm":
-            place = transformed(place, *map(float, words))
-        elif operator == "Do":
-            return abs(place(1, 0) - place(0, 0)), abs(place(0, 1) - place(0, 0))
-
-
 def dots_across(pdf, width, height):
     """The equator is the longest unbroken run of dots, less the cutting line at its ends."""
     colors, mask = (next(it for it in streams(pdf) if len(it) == width * height * n) for n in (3, 1))
@@ -48,8 +33,7 @@ def dots_across(pdf, width, height):
 def check_from_strips():
     """Once the strips have been on the screen, Chromium may send their sheet as a picture."""
     with open_page() as page:
-        page.click("Unwrap & print")
-        page.wait_until("document.querySelector('.printout')?.width > 300")
+        page.unwrap()
         pdf = page.print_to_pdf()
     assert pdf.count(b"/MediaBox") == 1, "The strips aren't on one page."
 
