@@ -1,5 +1,5 @@
 #!/usr/bin/env python3
-"""Draws circles on a crowded ball by the clock, as a hand does, which doesn't wait for the page.
+"""Draws circles on a crowded ball by the clock, as a person does, who doesn't wait for the page.
 
 A timed step is a number of seconds and a step, as in hands.py. The ball's middle is at (468, 400).
 """

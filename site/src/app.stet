@@ -9,7 +9,7 @@ import ./rules/shelf
 import ./state/commands
 import ./state/cutting
 import ./state/earlier
-import ./state/hand
+import ./state/pointer
 import ./state/palm
 import ./state/printing
 import ./state/saving
@@ -53,7 +53,7 @@ var step = Step.draw
 var listener = shortcuts.Listener()
 
 fn go_to(chosen: Step) {
-  hand.cancel()
+  pointer.cancel()
   if chosen == :draw { printing.forget_typing() }
   cutting.set_shown(chosen == :print)
   @step = chosen

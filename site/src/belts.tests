@@ -53,7 +53,7 @@ test "letting go at 30 degrees south gives the same ball, and at 6 north a ring"
   expect ink_across(tab, 6.0, 0.0) == rose_line and ink_at(tab, seen(0.0)) == :midnight
 }
 
-// Whether the stroke that's under the hand crosses this latitude, clear of any mirror.
+// Whether the stroke that's being drawn crosses this latitude, clear of any mirror.
 fn is_wet_at(tab: BrowserTab, latitude: F64) -> Bool {
   glaze_at(tab, seen(latitude, longitude: 8.0)).a == 255
 }

@@ -96,12 +96,12 @@ fn fill_disc(pen: Pen) {
   pen.fill()
 }
 
-const cap_radius = 0.07
+const brass_radius = 0.07
 
-// The cap fades as the top comes into view, so that it never hides a place to draw.
+// The brass cap fades as the top comes into view, so that it never hides a place to draw.
 pub fn hanger(pen: Pen, camera: Camera) {
-  (rise, squash) = (camera.tilt.cos(), camera.tilt.sin().abs() * cap_radius)
-  brass = pen.create_linear_gradient(-cap_radius, 0, cap_radius, 0)
+  (rise, squash) = (camera.tilt.cos(), camera.tilt.sin().abs() * brass_radius)
+  brass = pen.create_linear_gradient(-brass_radius, 0, brass_radius, 0)
   brass.add_color_stop(0, "#a87b2a")
   brass.add_color_stop(0.3, "#ffeaa8")
   brass.add_color_stop(1, "#6e4b14")
@@ -111,12 +111,12 @@ pub fn hanger(pen: Pen, camera: Camera) {
   if camera.tilt < 0.0 { keep_behind_ball(pen) }
   pen.fill_style = brass
   pen.begin_path()
-  pen.ellipse(0, 0.995 * rise, cap_radius, squash, 0, pi, tau)
-  pen.ellipse(0, 1.075 * rise, cap_radius, squash, 0, 0, pi)
+  pen.ellipse(0, 0.995 * rise, brass_radius, squash, 0, pi, tau)
+  pen.ellipse(0, 1.075 * rise, brass_radius, squash, 0, 0, pi)
   pen.fill()
   pen.fill_style = "#e9c874"
   pen.begin_path()
-  pen.ellipse(0, 1.075 * rise, cap_radius, squash, 0, 0, tau)
+  pen.ellipse(0, 1.075 * rise, brass_radius, squash, 0, 0, tau)
   if camera.tilt > 0.0 { pen.fill() }
   thread(pen, 1.075 * rise)
   pen.restore()

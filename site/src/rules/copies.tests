@@ -6,8 +6,8 @@ import ./symmetry { Symmetry }
 
 const anywhere: Point = sphere.toward(vec3(0.31, 0.52, 0.83))
 
-fn count(anchors: [Point], solid: Solid, has_mirrors: Bool = true) -> Int {
-  distinct(anchors, Symmetry { solid, has_mirrors }.motions()).size
+fn count(landmarks: [Point], solid: Solid, has_mirrors: Bool = true) -> Int {
+  distinct(landmarks, Symmetry { solid, has_mirrors }.motions()).size
 }
 
 test "a mark in no special place has a copy for every motion" {

@@ -54,9 +54,9 @@ fn joined(strips: [Strip], first: Int, end: Int, chosen: Plan) -> Cutout {
   var blots = List<Blot>(), labels = List<Label>()
   for position in first..end {
     middle = F64(position - first) * gore.pitch
-    reach = if position == end - 1 { 0.0 } else { join }
+    bridge_height = if position == end - 1 { 0.0 } else { join }
     for blot in strips[position].blots {
-      loops = blot.loops.map(corners => gore.bridged(corners, middle, reach))
+      loops = blot.loops.map(corners => gore.bridged(corners, middle, bridge_height))
       blots.push(Blot { layer: blot.layer, color: blot.color, loops })
     }
 
@@ -172,12 +172,12 @@ data Gore { radius: F64, pitch: F64, top: F64, bottom: F64, overlap: F64 }
 
 fn Gore.new(chosen: Plan) -> Gore {
   to_pole = chosen.size.circumference() / 4.0
-  reach = if chosen.has_caps { to_pole - chosen.cap_radius() + chosen.overlap() } else { to_pole }
+  to_end = if chosen.has_caps { to_pole - chosen.cap_radius() + chosen.overlap() } else { to_pole }
   Gore {
     radius: chosen.size.radius(),
     pitch: chosen.size.circumference() / F64(chosen.strip_count),
-    top: min(reach, to_pole - chosen.hole_radius()),
-    bottom: -reach,
+    top: min(to_end, to_pole - chosen.hole_radius()),
+    bottom: -to_end,
     overlap: chosen.overlap(),
   }
 }

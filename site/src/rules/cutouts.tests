@@ -1,4 +1,4 @@
-// Each piece is compared with the ball itself, at the place where the ticket says that it's glued.
+// Each piece is compared with the ball itself, at the place where it's glued.
 import extra/space { Mat3 }
 
 import ./design { Color }
@@ -191,34 +191,34 @@ fn span_at(cutout: Cutout, y: F64) -> F64 {
   (crossings.max() else 0.0) - (crossings.min() else 0.0)
 }
 
-// The ticket gives lengths to a tenth of a millimeter.
+// A ruler shows lengths to a tenth of a millimeter at best.
 fn tenths(lengths: [F64]) -> Text { lengths.map(it => it.to_fixed(1)).join(" ") }
 
-test "with an overlap of 2, a strip and its flap are as wide as the ticket says" {
+test "with an overlap of 2, a strip and its flap narrow from 22.9 mm to 1.9" {
   cutout = blank(:loose(4), Plan { overlap_halves: 4 })
   expect tenths([0.0, 42.0, 61.0].map(y => span_at(cutout, y))) == "22.9 12.4 1.9"
 }
 
-// How far a piece reaches above the equator, and below it.
-fn reach(cutout: Cutout) -> List<F64> {
+// How far a piece goes above the equator, and below it.
+fn extent(cutout: Cutout) -> List<F64> {
   (least, most) = cutout.bounds()
   [most.y, -least.y]
 }
 
 test "with a neck of 14, a strip ends in a level edge" {
   cutout = blank(:joined(0, 1), Plan { neck: 14 })
-  expect tenths(reach(cutout) + [span_at(cutout, reach(cutout)[0] - 1e-6)]) == "55.8 62.8 3.7"
+  expect tenths(extent(cutout) + [span_at(cutout, extent(cutout)[0] - 1e-6)]) == "55.8 62.8 3.7"
 }
 
-// The width of a strip and its flap, its reach up and down, each cap's width, and each one's hole.
+// The width of a strip and its flap, its extent up and down, each cap's width, and each one's hole.
 fn measured(chosen: Plan) -> Text {
   strip = blank(:loose(0), chosen)
   caps = Pole.all.map(pole => blank(:cap(pole), chosen))
   holes = caps.map(it => 2.0 * (it.hole.first()?.length() else 0.0))
-  tenths([span_at(strip, 0.0)] + reach(strip) + caps.map(it => span_at(it, 1e-6)) + holes)
+  tenths([span_at(strip, 0.0)] + extent(strip) + caps.map(it => span_at(it, 1e-6)) + holes)
 }
 
-test "with caps, the pieces have the sizes that the ticket gives" {
+test "with caps, the pieces have their true sizes on a usual, a small and a large ball" {
   usual = Plan { overlap_halves: 4, has_caps: true, neck: 14 }
   expect measured(usual) == "22.9 50.9 50.9 27.9 27.9 14.1 0.0"
   expect sheets.all_for(usual).size == 2

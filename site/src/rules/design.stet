@@ -1,4 +1,4 @@
-// A ball as its maker drew it. This is what gets saved. Strokes are kept as the hand made them, and
+// A ball as its maker drew it. This is what gets saved. Strokes are kept as they were drawn, and
 // are snapped and copied afresh for whichever solid is chosen.
 import json { Json }
 import math { pi }

@@ -6,7 +6,7 @@ import vectors { Vec2, vec2 }
 import ./design { Color }
 import ./mark { Mark }
 import ./patch { Patch }
-import ./seams { Knot, Piece, strip_width }
+import ./seams { Knot, Fragment, strip_width }
 import ./sphere { Motion, Point }
 
 pub type StripCount = Int where 6 <= it <= 24
@@ -26,7 +26,7 @@ pub data Strip { blots: List<Blot> = [] }
 const north_pole = 1_000_000
 
 // Ink that's filled all at once, cut at the seams.
-data Coat { color: Color, pieces: List<Piece> }
+data Coat { color: Color, fragments: List<Fragment> }
 
 pub fn unwrap(marks: [Mark], count: StripCount) -> List<Strip> {
   spec all_coats = marks.flat_map(mark => coats_of(mark, count))
@@ -48,18 +48,20 @@ spec fn shows(strip: Strip, position: Int, coats: [Coat], count: StripCount) -> 
     }
 }
 
-// A blot has its coat's color, and one loop for each piece that was cut for its strip.
+// A blot has its coat's color, and one loop for each fragment that was cut for its strip.
 spec fn is_blot_of(blot: Blot, coat: Coat, position: Int, count: StripCount) -> Bool {
-  pieces = coat.pieces.filter(piece => piece.strip == position)
+  fragments = coat.fragments.filter(fragment => fragment.strip == position)
   blot.color == coat.color
-    and blot.loops.size == pieces.size
-    and every i, piece in pieces { identical(blot.loops[i], flatten(piece.outline, count)) }
+    and blot.loops.size == fragments.size
+    and every i, fragment in fragments {
+      identical(blot.loops[i], flatten(fragment.outline, count))
+    }
 }
 
 fn Coat.reaches(self, position: Int) -> Bool {
-  claim result == any piece in @pieces { piece.strip == position }
+  claim result == any fragment in @fragments { fragment.strip == position }
 
-  @pieces.any(piece => piece.strip == position)
+  @fragments.any(fragment => fragment.strip == position)
 }
 
 fn strip_at(position: Int, coats: [Coat], count: StripCount) -> Strip {
@@ -76,8 +78,12 @@ fn strip_at(position: Int, coats: [Coat], count: StripCount) -> Strip {
 fn blot_of(coat: Coat, layer: Int, position: Int, count: StripCount) -> Blot {
   claim is_blot_of(result, coat, position, count) and result.layer == layer
 
-  pieces = coat.pieces.filter(piece => piece.strip == position)
-  Blot { layer, color: coat.color, loops: pieces.map(piece => flatten(piece.outline, count)) }
+  fragments = coat.fragments.filter(fragment => fragment.strip == position)
+  Blot {
+    layer,
+    color: coat.color,
+    loops: fragments.map(fragment => flatten(fragment.outline, count)),
+  }
 }
 
 fn coats_of(mark: Mark, count: StripCount) -> List<Coat> {
@@ -88,31 +94,32 @@ fn coats_of(mark: Mark, count: StripCount) -> List<Coat> {
   claim match mark.wedge {
     none => result.size == alone
     some(wedge) => result.size == alone + 1
-      and result[alone].pieces == mark.copies.flat_map(motion => pieces_of(wedge, motion, count))
+      and result[alone].fragments
+        == mark.copies.flat_map(motion => fragments_of(wedge, motion, count))
   }
 
   claim every i, motion in mark.copies {
     every j, patch in mark.patches {
-      result[i * mark.patches.size + j].pieces == pieces_of(patch, motion, count)
+      result[i * mark.patches.size + j].fragments == fragments_of(patch, motion, count)
     }
   }
 
   var coats = List<Coat>()
   for motion in mark.copies {
     for patch in mark.patches {
-      coats.push(Coat { color: mark.color, pieces: pieces_of(patch, motion, count) })
+      coats.push(Coat { color: mark.color, fragments: fragments_of(patch, motion, count) })
     }
   }
 
   if mark.wedge is some(wedge) {
-    pieces = mark.copies.flat_map(motion => pieces_of(wedge, motion, count))
-    coats.push(Coat { color: mark.color, pieces })
+    fragments = mark.copies.flat_map(motion => fragments_of(wedge, motion, count))
+    coats.push(Coat { color: mark.color, fragments })
   }
 
   coats
 }
 
-fn pieces_of(patch: Patch, motion: Motion, count: StripCount) -> List<Piece> {
+fn fragments_of(patch: Patch, motion: Motion, count: StripCount) -> List<Fragment> {
   claim seams.are_joined(result, count)
 
   seams.cut(chart(patch.moved(motion), count), count)

@@ -8,64 +8,64 @@ pub const strip_width = 1_000_000
 pub data Knot { east: Int, north: Int }
 
 // The part of an outline that's on one strip, with `east` measured from that strip's left edge.
-pub data Piece { strip: Int, outline: List<Knot> }
+pub data Fragment { strip: Int, outline: List<Knot> }
 
-pub fn cut(outline: [Knot], strip_count: Int) -> List<Piece> {
+pub fn cut(outline: [Knot], strip_count: Int) -> List<Fragment> {
   require strip_count > 0 and not outline.is_empty()
 
   claim are_joined(result, strip_count)
 
   // No ink falls outside its strip.
-  claim every piece in result {
-    every knot in piece.outline { 0 <= knot.east <= strip_width }
+  claim every fragment in result {
+    every knot in fragment.outline { 0 <= knot.east <= strip_width }
   }
 
   // No point of the outline is lost, or put on the wrong strip.
   claim every knot in outline {
-    any piece in result { is_in(knot, piece, strip_count) }
+    any fragment in result { is_in(knot, fragment, strip_count) }
   }
 
-  // A piece is all of the outline that's on its strip, with its crossings, in the same order.
+  // A fragment is all of the outline that's on its strip, with its crossings, in the same order.
   spec route = with_crossings(outline)
   spec leftmost = strips_touched(route).0
   claim follows(route, outline)
-  claim every i, piece in result {
-    piece.strip == (leftmost + i).floor_mod(strip_count)
-      and is_part(piece.outline, route, leftmost + i)
+  claim every i, fragment in result {
+    fragment.strip == (leftmost + i).floor_mod(strip_count)
+      and is_part(fragment.outline, route, leftmost + i)
   }
 
   knots = with_crossings(outline)
   (first, last) = strips_touched(knots)
-  pieces = List.filled_by(last - first + 1, i => {
-    Piece { strip: (first + i).floor_mod(strip_count), outline: part_on(knots, first + i) }
+  fragments = List.filled_by(last - first + 1, i => {
+    Fragment { strip: (first + i).floor_mod(strip_count), outline: part_on(knots, first + i) }
   })
 
-  // This tells the prover which piece each point is in.
+  // This tells the prover which fragment each point is in.
   prove every knot in outline {
-    is_in(knot, pieces[knot.east.floor_div(strip_width) - first], strip_count)
+    is_in(knot, fragments[knot.east.floor_div(strip_width) - first], strip_count)
   }
 
-  pieces
+  fragments
 }
 
 // The rule for seams. What leaves a strip enters its neighbor, at the same heights and in the same
-// order, and the last strip's neighbor is the first. Nothing reaches a seam without having a piece
-// on the other side.
-pub spec fn are_joined(pieces: [Piece], strip_count: Int) -> Bool {
+// order, and the last strip's neighbor is the first. Nothing reaches a seam without having a
+// fragment on the other side.
+pub spec fn are_joined(fragments: [Fragment], strip_count: Int) -> Bool {
   strip_count > 0
-    and pieces.size > 0
-    and every i in 1..pieces.size {
-      pieces[i].strip == (pieces[i - 1].strip + 1).floor_mod(strip_count)
-        and heights_at(pieces[i - 1].outline, strip_width) == heights_at(pieces[i].outline, 0)
+    and fragments.size > 0
+    and every i in 1..fragments.size {
+      fragments[i].strip == (fragments[i - 1].strip + 1).floor_mod(strip_count)
+        and heights_at(fragments[i - 1].outline, strip_width) == heights_at(fragments[i].outline, 0)
     }
-    and every knot in pieces[0].outline { knot.east > 0 }
-    and every knot in pieces[pieces.size - 1].outline { knot.east < strip_width }
+    and every knot in fragments[0].outline { knot.east > 0 }
+    and every knot in fragments[fragments.size - 1].outline { knot.east < strip_width }
 }
 
-spec fn is_in(knot: Knot, piece: Piece, strip_count: Int) -> Bool {
+spec fn is_in(knot: Knot, fragment: Fragment, strip_count: Int) -> Bool {
   strip_count > 0
-    and piece.strip == knot.east.floor_div(strip_width).floor_mod(strip_count)
-    and holds(piece.outline, knot)
+    and fragment.strip == knot.east.floor_div(strip_width).floor_mod(strip_count)
+    and holds(fragment.outline, knot)
 }
 
 spec fn holds(part: [Knot], knot: Knot) -> Bool {

@@ -178,7 +178,8 @@ spec fn are_apart(earlier: Berth, later: Berth) -> Bool {
     or earlier.top + earlier.height + 2300 <= later.top
 }
 
-// These are the ticket's sizes, in degrees of the way round.
+// These are the pieces' sizes in degrees of the way round, worked out apart from the code's. A
+// strip spans 180, or 140 between caps, and a cap spans 40.
 spec fn has_room(berth: Berth, chosen: Plan) -> Bool {
   (round, overlap) = (girth(chosen.size), 500 * chosen.overlap_halves)
   is_long_enough = if chosen.has_caps {

@@ -1,4 +1,4 @@
-// A stroke that's still under the hand.
+// A stroke that's still being drawn.
 import math { pi }
 
 import ./curve
@@ -7,10 +7,10 @@ import ./sphere { Point }
 
 pub type Form = freehand | straight | ring
 
-// A hand trembles by about this many pixels.
+// A pointer trembles by about this many pixels.
 const tremor = 4.0
 
-// `pixel` is the length on the ball of one pixel of the screen. The hand has been along `trail`,
+// `pixel` is the length on the ball of one pixel of the screen. The pointer has been along `trail`,
 // and is now at `tip`.
 pub type Sketch { form: Form, pixel: F64, trail: List<Point>, tip: Point }
   claim not @trail.is_empty()
@@ -31,7 +31,7 @@ pub fn Sketch.shape(self) -> Shape {
   spec dragged = sphere.distance(@trail[0], @tip)
   claim (result is :ring(_, _)) == (@form == :ring and dragged >= 4.0 * @pixel)
 
-  // Only where the hand is now counts, so a belt that's dragged back is a ring again.
+  // Only where the pointer is now counts, so a belt that's dragged back is a ring again.
   claim if result is :ring(center, radius) {
     identical(center, design.spot_at(@trail[0]))
       and radius == if dragged >= 85.0.to_radians() { pi / 2.0 } else { dragged }
@@ -46,7 +46,7 @@ pub fn Sketch.shape(self) -> Shape {
   }
 }
 
-// No hand could stop at exactly a quarter turn, so a ring that comes near it is a belt.
+// Nobody could stop at exactly a quarter turn, so a ring that comes near it is a belt.
 fn ring_radius(span: F64) -> Radius {
   if span >= 85.0.to_radians() { belt_radius } else { span }
 }

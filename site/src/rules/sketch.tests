@@ -17,7 +17,7 @@ test "a press that only trembles is a dot" {
   expect shape_of(each(Form.all), [at(0.0, 0.0), at(0.3, 0.2)]) == :dot(sphere.front)
 }
 
-test "a straight line ignores the way that the hand went" {
+test "a straight line ignores the way that the pointer went" {
   shape = shape_of(:straight, [at(0.0, 0.0), at(30.0, 5.0), at(0.0, 20.0)])
   expect shape == design.line_through([at(0.0, 0.0), at(0.0, 20.0)])
 }
@@ -39,7 +39,7 @@ test "from 85 degrees on, a ring is a belt and gets no larger" {
   expect ring_through([each(4.999, 4.0, 0.0, -30.0, -90.0)]) == 90.0
 }
 
-test "a freehand line needs no points along a straight stretch, and ends where the hand did" {
+test "a freehand line needs no points along a straight stretch, and ends where the pointer did" {
   shape = shape_of(:freehand, List.filled_by(101, i => at(0.0, F64(i) * 0.25)))
   expect shape == design.line_through([at(0.0, 0.0), at(0.0, 25.0)])
 }
@@ -49,7 +49,7 @@ test "a freehand line that goes out and comes back keeps its far end" {
   expect shape is :line(spots) and spots.any(spot => sphere.distance(spot, at(0.0, 20.0)) < 0.01)
 }
 
-test "whatever a hand does makes a mark" (
+test "whatever the pointer does makes a mark" (
   form: Form,
   places: [Place; 4],
   symmetry: Symmetry,
@@ -62,8 +62,8 @@ test "whatever a hand does makes a mark" (
   expect mark.ink().all(it => it.spread <= patch.widest_spread + 1e-9)
 }
 
-// The hand runs off the ball on the right and on the left, where the line follows the rim.
-test "a belt that's drawn from rim to rim is filled along its whole length" {
+// The pointer runs off the ball on the right and on the left, where the line follows the rim.
+test "a freehand oval that's drawn from rim to rim is filled along its whole length" {
   camera = Camera { tilt: 0.0 }
   oval = List.filled_by(81, i => {
     angle = tau * F64(i) / 80.0

@@ -66,7 +66,7 @@ pub fn line(points: [Point], mirrors: [Point], reach: F64) -> List<Point> {
   snapped
 }
 
-// Where the center of a dot or a ring goes. No hand could hit a hub exactly, so one that's within
+// Where the center of a dot or a ring goes. Nobody could hit a hub exactly, so one that's within
 // reach comes before the mirrors that cross there.
 pub fn center(point: Point, symmetry: Symmetry, reach: F64) -> Point {
   claim is_centered(point, result, symmetry, reach)

@@ -3,7 +3,7 @@ import widgets/shortcuts
 
 import ../rules/camera { greatest_zoom }
 import ./brush
-import ./hand
+import ./pointer
 import ./history
 import ./viewpoint
 import ./work
@@ -51,7 +51,7 @@ pub fn run(command: Command) {
     :guides => viewpoint.toggle_guides()
     :zoom_in => viewpoint.zoom_by(zoom_step)
     :zoom_out => viewpoint.zoom_by(1.0 / zoom_step)
-    :cancel => hand.cancel()
+    :cancel => pointer.cancel()
   }
 }
 

@@ -3,7 +3,7 @@
 import browser
 
 import ../rules/contacts { Contacts }
-import ./hand
+import ./pointer
 
 var contacts = Contacts()
 
@@ -36,7 +36,7 @@ fn press(event: browser.PointerEvent) {
   if event.pointer_type == "touch" { @contacts.touch(event.pointer_id, event.time_stamp) }
   if event.pointer_type == "pen" {
     @contacts.set_stylus(true, event.time_stamp)
-    hand.cancel()
+    pointer.cancel()
   }
 
   screen_out(event)
@@ -56,7 +56,7 @@ fn lift(event: browser.PointerEvent) {
 
 // A finger that turns out to be a hand loses what it had begun, as it does when a stylus is heard.
 fn catch_up(event: browser.PointerEvent) {
-  if event.pointer_type == "touch" and @contacts.catch_up(event.time_stamp) { hand.cancel() }
+  if event.pointer_type == "touch" and @contacts.catch_up(event.time_stamp) { pointer.cancel() }
 }
 
 fn screen_out(event: browser.PointerEvent) {

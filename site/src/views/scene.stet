@@ -3,7 +3,7 @@ import icons { Icon }
 
 import ../state/brush { Tool }
 import ../state/commands { Command }
-import ../state/hand
+import ../state/pointer
 import ../state/work
 import ./stage { Stage }
 
@@ -59,7 +59,7 @@ table hint(tool: Tool, has_mirrors: Bool, ink_matches_ball: Bool) -> Str {
 
 view Tally() {
   <p class="tally">
-    if hand.wet_mark is some(mark) {
+    if pointer.wet_mark is some(mark) {
       "This stroke has {mark.copies.size} copies"
     } else {
       copies = work.marks.sum(mark => mark.copies.size)

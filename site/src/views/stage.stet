@@ -8,7 +8,7 @@ import ../paint/canvas { Pen }
 import ../paint/guides
 import ../state/brush
 import ../state/graphics
-import ../state/hand
+import ../state/pointer
 import ../state/viewpoint
 import ../state/work
 
@@ -17,7 +17,7 @@ const key_turn = 15.0.to_radians()
 pub view Stage() {
   // A spinning ball is there to be admired, until the pointer comes to draw on it.
   live has_guides =
-    viewpoint.shows_guides and (not viewpoint.is_spinning or hand.hovered is not none)
+    viewpoint.shows_guides and (not viewpoint.is_spinning or pointer.hovered is not none)
 
   task paint_ink {
     run while not graphics.is_lost
@@ -33,20 +33,20 @@ pub view Stage() {
     run while not graphics.is_lost
     restart on viewpoint.camera,
       work.design,
-      hand.stroke,
-      hand.landings,
-      hand.under_eraser,
+      pointer.stroke,
+      pointer.landings,
+      pointer.under_eraser,
       @has_guides
 
     await next_draw()
     pen = pen_for(document.element("canvas#glaze")) else return
-    if hand.wet_mark is some(mark) { ball.ink(pen, viewpoint.camera, mark) }
-    if hand.under_eraser is some(position) {
+    if pointer.wet_mark is some(mark) { ball.ink(pen, viewpoint.camera, mark) }
+    if pointer.under_eraser is some(position) {
       ball.single_out(pen, viewpoint.camera, work.marks[position])
     }
 
     if @has_guides { guides.scaffold(pen, viewpoint.camera, work.design.symmetry) }
-    for point in hand.landings {
+    for point in pointer.landings {
       guides.landing(pen, viewpoint.camera, work.design.symmetry, point, brush.color)
     }
 
@@ -56,17 +56,17 @@ pub view Stage() {
 
   <div
     class="stage"
-    class.grabs={brush.tool == :turn or hand.hovered is none}
-    class.grabbed={hand.is_turning}
+    class.grabs={brush.tool == :turn or pointer.hovered is none}
+    class.grabbed={pointer.is_turning}
     tabindex="0"
     role="img"
     aria-label="The ball"
     on.mount={ResizeObserver(_ => viewpoint.resize(canvas.size_of(element))).observe(element)}
-    on.pointerdown={hand.press(event)}
-    on.pointermove={hand.move(event)}
-    on.pointerup={hand.lift(event)}
-    on.pointercancel={hand.cancel()}
-    on.pointerleave={hand.leave()}
+    on.pointerdown={pointer.press(event)}
+    on.pointermove={pointer.move(event)}
+    on.pointerup={pointer.lift(event)}
+    on.pointercancel={pointer.cancel()}
+    on.pointerleave={pointer.leave()}
     on.contextmenu={event.prevent_default()}
     on.wheel.prevent={viewpoint.follow(gestures.wheel(event, always_zooms: true))}
     on.keydown.left.prevent={viewpoint.turn_by(-key_turn, 0.0)}

@@ -18,13 +18,13 @@ const eraser_radius_in_pixels = 4.0
 var pointers = Pointers()
 var sketch: Sketch? = none
 var drawing_id = 0
-var pointer: Pixel? = none
+var last_pixel: Pixel? = none
 
 live reach = viewpoint.camera.reach()
 
 pub live is_turning = @pointers.count() > 0 and @sketch is none
 
-pub live hovered: Point? = if @pointer is some(pixel) and viewpoint.camera.is_on_ball(pixel) {
+pub live hovered: Point? = if @last_pixel is some(pixel) and viewpoint.camera.is_on_ball(pixel) {
   viewpoint.camera.point_at(pixel)
 } else {
   none
@@ -113,7 +113,7 @@ fn steps_in(event: PointerEvent) -> List<PointerEvent> {
 
 fn step_to(event: PointerEvent) {
   pixel = vec2(event.x, event.y)
-  @pointer = pixel
+  @last_pixel = pixel
   motion = @pointers.move(event)
   point = viewpoint.camera.point_at(pixel)
   if edit @sketch is some(sketch) {
@@ -126,7 +126,7 @@ fn step_to(event: PointerEvent) {
 pub fn lift(event: PointerEvent) {
   if is_bystander(event) { return }
   was_click = @pointers.lift(event) and is_plain(event)
-  @pointer = vec2(event.x, event.y)
+  @last_pixel = vec2(event.x, event.y)
   if @stroke is some(stroke) {
     work.add(stroke)
   } else if was_click and @under_eraser is some(position) {
@@ -136,7 +136,7 @@ pub fn lift(event: PointerEvent) {
   @sketch = none
 }
 
-pub fn leave() { @pointer = none }
+pub fn leave() { @last_pixel = none }
 
 // Drops whatever the pointers were doing.
 pub fn cancel() {
