@@ -1,12 +1,12 @@
 type Id = Int where 0 <= it <= 2
-type Step = stylus(is_down: Bool) | land(Id) | lift(Id)
+type Step = stylus(is_down: Bool) | land(Id) | move(Id) | lift(Id)
 
 fn hear(edit contacts: Contacts, step: Step, time: F64) {
-  if step is not :stylus(_) { _ = contacts.catch_up(time) }
   match step {
     :stylus(is_down) => contacts.set_stylus(is_down, time)
-    :land(id) => contacts.touch(id, time)
-    :lift(id) => contacts.lift(id)
+    :land(id) => _ = contacts.hear_touch(id, :land, time)
+    :move(id) => _ = contacts.hear_touch(id, :move, time)
+    :lift(id) => _ = contacts.hear_touch(id, :lift, time)
   }
 }
 
@@ -17,6 +17,7 @@ test "a touch is resting just if it has been down together with a stylus" (steps
     match step {
       :stylus(is_down) => has_stylus = is_down
       :land(id) => down[id] = false
+      :move(_) => {}
       :lift(id) => {
         if down.swap_remove(id) is some(was_resting) {
           expect contacts.resting.has(id) == was_resting

@@ -2,7 +2,7 @@
 // alone. These listeners hear each event before the page's own handlers do.
 import browser
 
-import ../rules/contacts { Contacts }
+import ../rules/contacts { Contacts, Phase }
 import ./pointer
 
 var contacts = Contacts()
@@ -11,10 +11,10 @@ var contacts = Contacts()
 var is_latest = false
 
 task hear_pointers {
-  window.on_pointerdown(event => press(event), capture: true)
-  window.on_pointermove(event => move(event), capture: true)
-  window.on_pointerup(event => lift(event), capture: true)
-  window.on_pointercancel(event => lift(event), capture: true)
+  window.on_pointerdown(event => hear(event, :land), capture: true)
+  window.on_pointermove(event => hear(event, :move), capture: true)
+  window.on_pointerup(event => hear(event, :lift), capture: true)
+  window.on_pointercancel(event => hear(event, :lift), capture: true)
   window.on_pointerleave(event => screen_out(event), capture: true)
 
   // It's a touch event, which follows its pointer event, that taps a button, drags a slider or
@@ -31,32 +31,16 @@ task hear_pointers {
   }
 }
 
-fn press(event: browser.PointerEvent) {
-  catch_up(event)
-  if event.pointer_type == "touch" { @contacts.touch(event.pointer_id, event.time_stamp) }
-  if event.pointer_type == "pen" {
-    @contacts.set_stylus(true, event.time_stamp)
-    pointer.cancel()
+// The stage drops what it had begun when a stylus lands, or a finger turns out to be a hand.
+fn hear(event: browser.PointerEvent, phase: Phase) {
+  if event.pointer_type == "touch" {
+    if @contacts.hear_touch(event.pointer_id, phase, event.time_stamp) { pointer.cancel() }
+  } else if event.pointer_type == "pen" and phase != :move {
+    @contacts.set_stylus(phase == :land, event.time_stamp)
+    if phase == :land { pointer.cancel() }
   }
 
   screen_out(event)
-}
-
-fn move(event: browser.PointerEvent) {
-  catch_up(event)
-  screen_out(event)
-}
-
-fn lift(event: browser.PointerEvent) {
-  catch_up(event)
-  if event.pointer_type == "touch" { @contacts.lift(event.pointer_id) }
-  if event.pointer_type == "pen" { @contacts.set_stylus(false, event.time_stamp) }
-  screen_out(event)
-}
-
-// A finger that turns out to be a hand loses what it had begun, as it does when a stylus is heard.
-fn catch_up(event: browser.PointerEvent) {
-  if event.pointer_type == "touch" and @contacts.catch_up(event.time_stamp) { pointer.cancel() }
 }
 
 fn screen_out(event: browser.PointerEvent) {
