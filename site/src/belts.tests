@@ -2,20 +2,12 @@
 import test_tabs { BrowserTab, css }
 
 import ./driving {
-  begin_drag, color_named, drag, glaze_at, ink_at, open_file, open_still, point, sheet_at, stage,
-  stored_text, tally,
+  begin_drag, color_named, drag, glaze_at, ink_at, open_file, open_still, point, seen, sheet_at,
+  stage, stored_text, tally,
 }
-import ./rules/camera { Camera }
 import ./rules/design { Color }
-import ./rules/places { at }
 
 with test_tabs
-
-// Where a place on the globe is seen, until the ball is turned.
-fn seen(latitude: F64, longitude: F64 = 0.0) -> (F64, F64) {
-  turned = Camera {}.motion().apply(at(latitude, longitude))
-  (turned.x, turned.y)
-}
 
 fn open_ring() -> BrowserTab {
   tab = open_still()

@@ -3,7 +3,9 @@
 import json
 import test_tabs { BrowserTab, TestColor, css, open_blank_tab, role }
 
+import ./rules/camera { Camera }
 import ./rules/design { Color, Design }
+import ./rules/places { at }
 
 pub const stage: Text = css(".stage")
 
@@ -13,6 +15,12 @@ pub fn open_still() -> BrowserTab {
   tab.set_reduced_motion(true)
   tab.visit("/")
   tab
+}
+
+// Where a place on the globe is seen, until the ball is turned.
+pub fn seen(latitude: F64, longitude: F64 = 0.0) -> (F64, F64) {
+  turned = Camera {}.motion().apply(at(latitude, longitude))
+  (turned.x, turned.y)
 }
 
 pub fn pixel_of(tab: BrowserTab, place: (F64, F64)) -> (F64, F64) {
